@@ -1,0 +1,33 @@
+// Angles are whole tenths of a degree, which is just what the page prints. So nothing is rounded
+// between what's measured and what's shown. They run clockwise, and 0 points straight up.
+pub const degree = 10
+pub const half_turn = 180 * degree
+pub const full_turn = 360 * degree
+
+pub type Angle = Int where 0 <= it < full_turn
+
+// The angle that's reached by turning this far from 0, either way and any number of times round.
+pub fn wrap(tenths: Int) -> Angle {
+  claim (tenths - result) % full_turn == 0
+
+  tenths.floor_mod(full_turn)
+}
+
+// How far apart two angles are, by the shorter way round.
+pub fn distance(a: Angle, b: Angle) -> Int {
+  claim 0 <= result <= half_turn
+  claim wrap(a + result) == b or wrap(b + result) == a
+
+  min(wrap(a - b), wrap(b - a))
+}
+
+pub fn in_degrees(tenths: Int) -> F64 { F64(tenths) / F64(degree) }
+
+// Such as "51.4°". It leaves out the sign.
+pub fn size_text(tenths: Int) -> Text { "{tenths.abs() / degree}.{tenths.abs() % degree}°" }
+
+// Such as "+1.5°" or "−0.3°".
+pub fn signed_text(tenths: Int) -> Text {
+  sign = if tenths > 0 { "+" } else if tenths < 0 { "−" } else { "" }
+  "{sign}{size_text(tenths)}"
+}
