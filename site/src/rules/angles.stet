@@ -23,6 +23,12 @@ pub fn distance(a: Angle, b: Angle) -> Int {
 
 pub fn in_degrees(tenths: Int) -> F64 { F64(tenths) / F64(degree) }
 
+// The direction of a point that's this far to the right and this far up.
+pub fn toward(right: F64, up: F64) -> Angle {
+  tenths = right.atan2(up).to_degrees() * F64(degree)
+  wrap(tenths.round().to_int_clamped(-half_turn, half_turn))
+}
+
 // Such as "51.4°". It leaves out the sign.
 pub fn size_text(tenths: Int) -> Text { "{tenths.abs() / degree}.{tenths.abs() % degree}°" }
 
