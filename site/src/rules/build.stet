@@ -1,0 +1,98 @@
+// A hub that's still on the bench.
+import ./angles { Angle, degree, distance, half_turn, wrap }
+import ./hub { BladeCount, Brace, Hub, Opening, braces_per_hub }
+
+// Blades that are closer than this overlap, and can't be bolted down.
+pub const clearance = 18 * degree
+
+// A brace comes folded, and no request is for so small an angle.
+pub const folded = 5 * degree
+
+// A press this close to a blade takes hold of it, even though there are more to add.
+const reach = 12 * degree
+
+pub type BraceIndex = Int where 0 <= it < braces_per_hub
+
+// The first blade is fixed at `heading`. `loose` has the others, in the order that they were added,
+// and measured from the first.
+pub type Build {
+  pub readonly heading: Angle,
+  pub readonly blade_count: BladeCount,
+  pub readonly loose: List<Angle>,
+  pub readonly braces: List<Brace>,
+}
+  claim @loose.size < @blade_count and @braces.size == braces_per_hub
+
+pub fn Build.new(heading: Angle, blade_count: BladeCount, braces: [Brace]) -> Build {
+  require braces.size == braces_per_hub
+
+  Build { heading, blade_count, loose: [], braces }
+}
+
+pub fn Build.bearing(self, offset: Angle) -> Angle { wrap(@heading + offset) }
+pub fn Build.offset(self, bearing: Angle) -> Angle { wrap(bearing - @heading) }
+pub fn Build.blades_left(self) -> Int { @blade_count - 1 - @loose.size }
+
+// If there are now too many blades, the latest come off.
+pub fn Build.set_blade_count(edit self, count: BladeCount) {
+  @loose.truncate(count - 1)
+  @blade_count = count
+}
+
+// Returns the new blade's index, or none if they're all on.
+pub fn Build.add_blade(edit self, offset: Angle) -> Int? {
+  if @blades_left() == 0 { return none }
+  @loose.push(offset)
+  @loose.size - 1
+}
+
+pub fn Build.move_blade(edit self, index: Int, offset: Angle) { @loose[index] = offset }
+pub fn Build.remove_blade(edit self, index: Int) { _ = @loose.remove(index) }
+
+// The blade that a press at `offset` takes hold of. It's none if the press should add one.
+pub fn Build.blade_at(self, offset: Angle) -> Int? {
+  nearest = try @loose.min_by(blade => distance(blade, offset))
+  if @blades_left() > 0 and distance(nearest, offset) > reach { return none }
+  @loose.find(nearest)
+}
+
+pub fn Build.overlaps(self, index: Int) -> Bool {
+  blade = @loose[index]
+  distance(blade, 0) < clearance or @loose.count(other => distance(blade, other) < clearance) > 1
+}
+
+pub fn Build.has_overlap(self) -> Bool {
+  for index in 0..@loose.size {
+    if @overlaps(index) { return true }
+  }
+
+  false
+}
+
+pub fn Build.has_blades_ready(self) -> Bool { @blades_left() == 0 and not @has_overlap() }
+
+// The arm stops when it's folded or flat, at whichever of those is nearer to `opening`.
+pub fn Build.open_brace(edit self, index: BraceIndex, opening: Int) {
+  swing = wrap(opening)
+  stopped: Opening = if swing > half_turn * 3 / 2 { folded } else { swing.clamp(folded, half_turn) }
+  @braces[index].opening = stopped
+}
+
+pub fn Build.is_brace_open(self, index: BraceIndex) -> Bool { @braces[index].opening > folded }
+
+// It's none until every part is ready.
+pub fn Build.finish(self) -> Hub? {
+  // What's marked is just what was built.
+  claim if result is some(hub) {
+    hub.heading == @heading
+      and hub.braces == @braces
+      and hub.blades.size == @blade_count
+      and is_permutation(hub.blades[1..], @loose)
+  }
+
+  claim (result is not none)
+    == (@has_blades_ready() and every brace in @braces { brace.opening > folded })
+
+  if not @has_blades_ready() or @braces.any(brace => brace.opening <= folded) { return none }
+  Hub(@heading, @loose, @braces)
+}
