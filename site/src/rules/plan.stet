@@ -1,0 +1,92 @@
+// Chooses how the next hub lies on the bench, so that every direction gets tested.
+import random { Rng }
+import ./angles { Angle, degree, full_turn, wrap }
+import ./build { Build, folded }
+import ./directions { Direction, direction_of, half_width }
+import ./hub { BladeCount, Brace, Hub, Opening }
+import ./readings { Reading }
+
+// Each hub gets one sharp brace and one blunt one. A right angle would be too easy.
+const sharp_degrees = [20, 25, 30, 35, 40, 45, 50, 55, 60, 65, 70, 75, 80]
+
+pub fn next_build(flown: [Hub], blade_count: BladeCount, seed: Int) -> Build {
+  // No direction has had fewer hubs start in it than the one that's chosen.
+  claim every other: Direction {
+    starts(flown, direction_of(result.heading)) <= starts(flown, other)
+  }
+
+  var rng = random.new(seed)
+  seen = readings.of_hubs(flown)
+  heading = choose_heading(flown, seen.filter(it => it.part == :gap), blade_count, edit rng)
+  braces = choose_braces(heading, seen.filter(it => it.part == :brace), edit rng)
+  Build(heading, blade_count, braces)
+}
+
+// How many hubs were built with their first blade pointing this way.
+pub fn starts(flown: [Hub], direction: Direction) -> Int {
+  flown.count(hub => direction_of(hub.heading) == direction)
+}
+
+// Among the directions with the fewest starts, this picks the one that would put the new gaps where
+// the fewest have been measured.
+fn choose_heading(flown: [Hub], seen: [Reading], blade_count: BladeCount, edit rng: Rng) -> Angle {
+  claim every other: Direction { starts(flown, direction_of(result)) <= starts(flown, other) }
+
+  slant = choose_slant(edit rng)
+  counts = count_by_direction(seen)
+  chosen = shuffled_directions(edit rng).min_by(direction => {
+    (starts(flown, direction), familiarity(direction.center + slant, blade_count, counts))
+  })
+
+  wrap((chosen else panic("there are no directions")).center + slant)
+}
+
+// How many readings there already are in the directions that an even hub's gaps would face.
+fn familiarity(heading: Int, blade_count: BladeCount, counts: [Int]) -> Int {
+  var total = 0
+  for gap in 0..blade_count {
+    middle = wrap(heading + (2 * gap + 1) * full_turn / (2 * blade_count))
+    total += counts[Int(direction_of(middle))]
+  }
+
+  total
+}
+
+// The braces face the two directions in which the fewest have been measured.
+fn choose_braces(heading: Angle, seen: [Reading], edit rng: Rng) -> [Brace; 2] {
+  counts = count_by_direction(seen)
+  facings = shuffled_directions(edit rng).sorted_by(direction => counts[Int(direction)])
+  sharp = choose_sharp_angle(edit rng)
+  blunt = 180 * degree - choose_sharp_angle(edit rng)
+  [
+    brace_facing(facings[0].center + choose_slant(edit rng) - heading, sharp),
+    brace_facing(facings[1].center + choose_slant(edit rng) - heading, blunt),
+  ]
+}
+
+fn brace_facing(middle: Int, requested: Opening) -> Brace {
+  Brace { root: wrap(middle - requested / 2), requested, opening: folded }
+}
+
+fn choose_sharp_angle(edit rng: Rng) -> Opening {
+  sharp_degrees[rng.below(sharp_degrees.size)] * degree
+}
+
+// How far to lean from a direction's center. Without this, the screen's edges would be a guide.
+fn choose_slant(edit rng: Rng) -> Int {
+  claim -half_width <= result < half_width
+
+  rng.below(2 * half_width) - half_width
+}
+
+fn shuffled_directions(edit rng: Rng) -> List<Direction> {
+  claim is_permutation(result, Direction.all)
+
+  var all: List<Direction> = Direction.all
+  rng.shuffle(edit all)
+  all
+}
+
+fn count_by_direction(seen: [Reading]) -> List<Int> {
+  Direction.all.map(direction => Int(seen.count(reading => reading.direction() == direction)))
+}
