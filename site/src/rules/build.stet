@@ -56,6 +56,13 @@ pub fn Build.blade_at(self, offset: Angle) -> Int? {
   @loose.find(nearest)
 }
 
+// Blades that lie at the same angle are taken in the order that they were added.
+pub fn Build.next_clockwise(self, index: Int) -> Int {
+  order = List.filled_by(@loose.size, i => Int(i)).sorted_by(i => @loose[i])
+  place = order.find(index) else panic("there's no such blade")
+  order[(place + 1) % order.size]
+}
+
 pub fn Build.overlaps(self, index: Int) -> Bool {
   blade = @loose[index]
   distance(blade, 0) < clearance or @loose.count(other => distance(blade, other) < clearance) > 1

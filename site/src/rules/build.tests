@@ -26,6 +26,11 @@ test "a press takes a blade that's within reach, or the nearest once they're all
   expect build_with([700, 1400, 3300, 2100]).blade_at(100) == 2
 }
 
+test "going clockwise visits every blade, even two at one angle" {
+  build = build_with([2000, 700, 3000, 700])
+  expect [0, 1, 2, 3].map(index => build.next_clockwise(index)) == [2, 3, 1, 0]
+}
+
 test "blades overlap each other, and the first on either side" {
   expect not build_with([180, 360, 2000, 3420]).has_overlap()
   expect build_with([179]).has_overlap() and build_with([3421]).has_overlap()

@@ -1,0 +1,79 @@
+// The first step: spacing the blades.
+import icons { Icon }
+import ../rules/angles { Angle }
+import ../rules/build { Build }
+import ../rules/hub { BladeCount }
+import ../workshop
+import ./controls { Nudges, Prompt }
+import ./parts { Blade, GhostBlade, Motor }
+import ./turntable { Turntable }
+
+const blade_counts: List<BladeCount> = [5, 7, 9]
+
+pub view BladeStep(build: Build) {
+  <Prompt title="Space {build.blade_count} blades evenly">
+    <p>
+      "The red one is already bolted down. Press round the hub to add the rest, and drag them until every gap looks the same."
+    </p>
+  </Prompt>
+  <div class="stage"><Rotor build={build}/></div>
+  <div class="controls">
+    <div class="segmented" role="group" aria-label="Number of blades">
+      for count in blade_counts {
+        <button
+          aria-pressed={count == build.blade_count}
+          on.click={workshop.set_blade_count(count)}
+        >
+          "{count} blades"
+        </button>
+      }
+    </div>
+    <Tools build={build}/>
+    <p class="progress" role="status">{progress(build)}</p>
+  </div>
+}
+
+fn progress(build: Build) -> Text {
+  if build.has_overlap() {
+    "Some blades overlap. Move them apart."
+  } else if build.blades_left() > 0 {
+    "{build.blades_left().with_noun("blade", "blades")} to go."
+  } else {
+    "They're all on. Do they look even?"
+  }
+}
+
+view Rotor(build: Build) {
+  var hovered: Angle? = none
+
+  <Turntable
+    label="A hub with {build.loose.size + 1} of its {build.blade_count} blades"
+    on.hover={@hovered = value}
+  >
+    if @hovered is some(bearing) and build.blade_at(build.offset(bearing)) is none {
+      <GhostBlade bearing={bearing}/>
+    }
+    <Blade bearing={build.heading} number={0}/>
+    for index, offset in build.loose key index {
+      <Blade
+        bearing={build.bearing(offset)}
+        number={index + 1}
+        is_selected={workshop.selected == index}
+        is_clashing={build.overlaps(index)}
+      />
+    }
+    <Motor/>
+  </Turntable>
+}
+
+view Tools(build: Build) {
+  <div class="tools">
+    <button disabled={build.blades_left() == 0} on.click={workshop.add_blade()}>
+      <Icon name={icons.plus}/>"Add"
+    </button>
+    <button disabled={build.loose.is_empty()} on.click={workshop.remove_blade()}>
+      <Icon name={icons.minus}/>"Remove"
+    </button>
+    <Nudges is_disabled={build.loose.is_empty()}/>
+  </div>
+}

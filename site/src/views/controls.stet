@@ -1,0 +1,30 @@
+// Pieces that several steps have beside the table.
+import icons { Icon }
+import ../workshop
+
+// The heading takes the focus, so that each step is read out and scrolled into view.
+pub view Prompt(title: Str, children: view()) {
+  <div class="prompt">
+    <h2 tabindex="-1" autofocus>{title}</h2>
+    children()
+  </div>
+}
+
+pub view Nudges(is_disabled: Bool = false) {
+  <button
+    class="icon"
+    aria-label="Nudge anticlockwise"
+    disabled={is_disabled}
+    on.click={workshop.nudge(-workshop.small_step)}
+  >
+    <Icon name={icons.rotate_ccw}/>
+  </button>
+  <button
+    class="icon"
+    aria-label="Nudge clockwise"
+    disabled={is_disabled}
+    on.click={workshop.nudge(workshop.small_step)}
+  >
+    <Icon name={icons.rotate_cw}/>
+  </button>
+}

@@ -1,0 +1,14 @@
+// Geometry for drawings that are centered on 0, 0.
+import ../rules/angles { in_degrees }
+
+pub data Point { x: F64, y: F64 }
+
+pub fn Point.text(self) -> Text { "{@x.to_fixed(1)} {@y.to_fixed(1)}" }
+
+pub fn polar(bearing: Int, radius: F64) -> Point {
+  radians = in_degrees(bearing).to_radians()
+  Point { x: radius * radians.sin(), y: -radius * radians.cos() }
+}
+
+// The transform for a part that's drawn pointing up.
+pub fn rotation(bearing: Int) -> Text { "rotate({in_degrees(bearing).to_fixed(1)})" }

@@ -1,0 +1,11 @@
+.turntable {
+  display: block;
+  width: min(100cqw, 100cqh);
+  cursor: grab;
+  touch-action: none;
+  user-select: none;
+}
+
+.turntable:active { cursor: grabbing }
+.table { fill: #1b4a73; stroke: #ffffff38; stroke-width: 2 }
+.groove { fill: none; stroke: #ffffff14; stroke-width: 1.5 }

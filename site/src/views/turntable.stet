@@ -1,0 +1,42 @@
+// The round table that parts are laid on. It turns the pointer's position into a bearing.
+import ../rules/angles { Angle }
+import ../workshop
+
+const size = 680.0
+
+// This close to the middle, the smallest movement would swing a part right round.
+const dead_radius = 30.0
+
+fn bearing_of(event: PointerEvent) -> Angle? {
+  right = (event.x / event.width - 0.5) * size
+  up = (0.5 - event.y / event.height) * size
+  if right.hypot(up) < dead_radius { none } else { angles.toward(right, up) }
+}
+
+// `on.hover` hears where the mouse is, and hears none when it leaves.
+pub view Turntable(label: Str, children: view(), on.hover: Angle?) {
+  fn move(event: PointerEvent) {
+    on.hover(if event.touch { none } else { bearing_of(event) })
+    workshop.drag(event.id, bearing_of(event) else return)
+  }
+
+  <svg
+    class="turntable"
+    viewBox="{-size / 2.0} {-size / 2.0} {size} {size}"
+    role="img"
+    aria-label={label}
+    on.pointerdown={
+      if event.button == 0 { workshop.press(event.id, bearing_of(event) else return) }
+    }
+    on.pointermove={move(event)}
+    on.pointerup={workshop.release(event.id)}
+    on.pointercancel={workshop.release(event.id)}
+    on.pointerleave={on.hover(none)}
+  >
+    <circle class="table" r="326"/>
+    <circle class="groove" r="314"/>
+    <circle class="groove" r="200"/>
+    <circle class="groove" r="86"/>
+    children()
+  </svg>
+}
