@@ -3,12 +3,18 @@ import widgets/dialog
 import widgets/shortcuts
 import ./keys
 import ./views/blade_step { BladeStep }
+import ./views/brace_step { BraceStep }
 import ./workshop
 
 view Page() {
   <main on.keydown={keys.press(event)}>
     <Masthead/>
-    <section class="workshop" aria-label="Workshop"><BladeStep build={workshop.build}/></section>
+    <section class="workshop" aria-label="Workshop">
+      match workshop.step {
+        :blades => <BladeStep build={workshop.build}/>
+        :brace(index) => <BraceStep key={index} build={workshop.build} index={index}/>
+      }
+    </section>
   </main>
 }
 

@@ -16,8 +16,10 @@ pub const commands: List<Command<Action>> = [
 
 var listener = shortcuts.Listener()
 
+fn applies(command: Action) -> Bool { command is :nudge(_) or workshop.step == :blades }
+
 pub fn press(event: KeyEvent) {
-  chosen = @listener.press(event, commands) else return
+  chosen = @listener.press(event, commands.filter(command => applies(command.id))) else return
   match chosen {
     :nudge(by) => workshop.nudge(by)
     :add_blade => workshop.add_blade()

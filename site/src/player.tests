@@ -32,3 +32,18 @@ pub fn place_blades(tab: BrowserTab, offsets: [F64]) {
 }
 
 pub fn blade_count(tab: BrowserTab) -> Int { tab.count(css(".turntable .blade")) }
+
+// The angle that the heading asks for, as in "Open the brace to 65°".
+pub fn requested(tab: BrowserTab) -> F64 {
+  title = tab.texts(css(".prompt h2")).join("")
+  title.replace("Open the brace to ", "").replace("°", "").to_float() else panic("no brace is out")
+}
+
+pub fn brace_opening(tab: BrowserTab) -> F64 {
+  (bearing(tab, ".strip.swinging") - bearing(tab, ".strip.fixed")).floor_mod(360.0).round_to(1)
+}
+
+pub fn open_brace(tab: BrowserTab, degrees: F64) {
+  root = bearing(tab, ".strip.fixed")
+  drag(tab, root + brace_opening(tab), root + degrees)
+}

@@ -1,6 +1,6 @@
 // What's on the bench, and everything that the player can do to it.
-import ./rules/angles { Angle, degree, wrap }
-import ./rules/build { Build }
+import ./rules/angles { Angle, degree, distance, wrap }
+import ./rules/build { BraceIndex, Build, reach }
 import ./rules/hub { BladeCount }
 import ./rules/plan
 
@@ -12,6 +12,9 @@ const spacing_of_added_blades = 23 * degree
 // `slip` is how far the part was from the pointer when it was picked up, so that it doesn't jump.
 data Grip { pointer: Int, slip: Int }
 
+pub type Step = blades | brace(BraceIndex)
+
+pub var step = Step.blades
 pub var build = deal(5)
 
 // This is an index into the build's loose blades.
@@ -19,14 +22,26 @@ pub var selected: Int? = none
 var grip: Grip? = none
 
 // The bearing of the part that a drag or a nudge would move.
-live handle: Angle? = @selected.map(index => @build.bearing(@build.loose[index]))
+live handle: Angle? = match @step {
+  :blades => @selected.map(index => @build.bearing(@build.loose[index]))
+  :brace(index) => some(@build.bearing(@build.braces[index].arm()))
+}
 
 fn deal(blade_count: BladeCount) -> Build {
   plan.next_build([], blade_count, Random.below(1_000_000_000))
 }
 
+pub fn go_to(next: Step) {
+  @step = next
+  @grip = none
+}
+
 fn move_handle(bearing: Angle) {
-  if @selected is some(index) { @build.move_blade(index, @build.offset(bearing)) }
+  offset = @build.offset(bearing)
+  match @step {
+    :blades => @build.move_blade(@selected else return, offset)
+    :brace(index) => @build.open_brace(index, offset - @build.braces[index].root)
+  }
 }
 
 pub fn nudge(by: Int) {
@@ -37,9 +52,20 @@ pub fn nudge(by: Int) {
 // A second finger is ignored while the first is down.
 pub fn press(pointer: Int, bearing: Angle) {
   if @grip is some(grip) and grip.pointer != pointer { return }
-  offset = @build.offset(bearing)
-  @selected = if @build.blade_at(offset) is some(index) { index } else { @build.add_blade(offset) }
+  match @step {
+    :blades => pick_blade(@build.offset(bearing))
+    :brace(_) => if distance(@handle else return, bearing) > reach { move_handle(bearing) }
+  }
+
   @grip = @handle.map(handle => Grip { pointer, slip: handle - bearing })
+}
+
+fn pick_blade(offset: Angle) {
+  @selected = if @build.has_room_at(offset) {
+    @build.add_blade(offset)
+  } else {
+    @build.blade_at(offset)
+  }
 }
 
 pub fn drag(pointer: Int, bearing: Angle) {
@@ -69,7 +95,9 @@ pub fn remove_blade() {
   select_latest()
 }
 
-pub fn select_next_blade() { select(@build.next_clockwise(@selected else return)) }
+pub fn select_next_blade() {
+  if @selected is some(index) { select(@build.next_clockwise(index)) } else { select_latest() }
+}
 
 pub fn set_blade_count(count: BladeCount) {
   @build.set_blade_count(count)

@@ -8,8 +8,8 @@ pub const clearance = 18 * degree
 // A brace comes folded, and no request is for so small an angle.
 pub const folded = 5 * degree
 
-// A press this close to a blade takes hold of it, even though there are more to add.
-const reach = 12 * degree
+// A press this close to a part takes hold of it where it is.
+pub const reach = 12 * degree
 
 pub type BraceIndex = Int where 0 <= it < braces_per_hub
 
@@ -49,11 +49,17 @@ pub fn Build.add_blade(edit self, offset: Angle) -> Int? {
 pub fn Build.move_blade(edit self, index: Int, offset: Angle) { @loose[index] = offset }
 pub fn Build.remove_blade(edit self, index: Int) { _ = @loose.remove(index) }
 
-// The blade that a press at `offset` takes hold of. It's none if the press should add one.
+// The blade that a press at `offset` takes hold of. Until they're all on, it has to be within
+// reach.
 pub fn Build.blade_at(self, offset: Angle) -> Int? {
   nearest = try @loose.min_by(blade => distance(blade, offset))
   if @blades_left() > 0 and distance(nearest, offset) > reach { return none }
   @loose.find(nearest)
+}
+
+// Whether a press at `offset` adds a blade. One on the first blade does nothing.
+pub fn Build.has_room_at(self, offset: Angle) -> Bool {
+  @blade_at(offset) is none and distance(offset, 0) > reach
 }
 
 // Blades that lie at the same angle are taken in the order that they were added.

@@ -14,6 +14,9 @@ pub data Brace is Json { root: Angle, requested: Opening, opening: Opening }
 // It's positive if the brace was opened too wide.
 pub fn Brace.error(self) -> Int { @opening - @requested }
 
+// Where the swinging arm lies on the hub.
+pub fn Brace.arm(self) -> Angle { wrap(@root + @opening) }
+
 pub type Hub {
   pub readonly heading: Angle,
   pub readonly blades: List<Angle>,

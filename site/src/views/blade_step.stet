@@ -30,6 +30,13 @@ pub view BladeStep(build: Build) {
     </div>
     <Tools build={build}/>
     <p class="progress" role="status">{progress(build)}</p>
+    <button
+      class="primary"
+      disabled={not build.has_blades_ready()}
+      on.click={workshop.go_to(:brace(0))}
+    >
+      "Bolt them down"
+    </button>
   </div>
 }
 
@@ -50,7 +57,7 @@ view Rotor(build: Build) {
     label="A hub with {build.loose.size + 1} of its {build.blade_count} blades"
     on.hover={@hovered = value}
   >
-    if @hovered is some(bearing) and build.blade_at(build.offset(bearing)) is none {
+    if @hovered is some(bearing) and build.has_room_at(build.offset(bearing)) {
       <GhostBlade bearing={bearing}/>
     }
     <Blade bearing={build.heading} number={0}/>
@@ -71,9 +78,9 @@ view Tools(build: Build) {
     <button disabled={build.blades_left() == 0} on.click={workshop.add_blade()}>
       <Icon name={icons.plus}/>"Add"
     </button>
-    <button disabled={build.loose.is_empty()} on.click={workshop.remove_blade()}>
+    <button disabled={workshop.selected is none} on.click={workshop.remove_blade()}>
       <Icon name={icons.minus}/>"Remove"
     </button>
-    <Nudges is_disabled={build.loose.is_empty()}/>
+    <Nudges is_disabled={workshop.selected is none}/>
   </div>
 }

@@ -37,13 +37,21 @@ test "a ghost shows where a press would add a blade, and nowhere else" {
   expect tab.count(css(".ghost-blade")) == 0 and blade_count(tab) == 2
 }
 
+test "trying to drag the red blade moves nothing" {
+  tab = open_tab("/")
+  first = heading(tab)
+  drag(tab, first + 3.0, first + 50.0)
+  expect blade_count(tab) == 1 and heading(tab) == first
+}
+
 test "overlapping blades are pointed out" {
   tab = open_tab("/")
-  place_blades(tab, [70.0, 85.0, 200.0])
+  place_blades(tab, [70.0, 85.0, 200.0, 280.0])
+  expect tab.is_disabled("Bolt them down")
   expect tab.count(css(".clashing")) == 2
   expect progress_shown(tab) == "Some blades overlap. Move them apart."
   drag(tab, heading(tab) + 85.0, heading(tab) + 140.0)
-  expect tab.count(css(".clashing")) == 0
+  expect tab.count(css(".clashing")) == 0 and tab.is_enabled("Bolt them down")
 }
 
 test "changing the number of blades keeps those that fit" {

@@ -14,3 +14,9 @@
 .selected .paddle { stroke: white; stroke-width: 4 }
 .clashing .paddle { fill: #ff9d8a; fill-opacity: 0.75; stroke-dasharray: 9 6 }
 .ghost-blade { fill: #ffffff14; stroke: var(--chalk); stroke-width: 2; stroke-dasharray: 7 7 }
+
+.opening { fill: #ffffff1f; stroke: var(--chalk); stroke-width: 1.5 }
+.strip rect { stroke: var(--outline); stroke-width: 2.5 }
+.fixed rect { fill: #e2573a }
+.swinging rect { fill: #cfd8dc }
+.hole { fill: #14385a }

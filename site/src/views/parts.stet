@@ -1,6 +1,6 @@
 // The pieces of a ceiling fan, seen from above.
-import ../rules/angles { Angle }
-import ./shapes { rotation }
+import ../rules/angles { Angle, wrap }
+import ./shapes { rotation, wedge }
 
 // The blades came from different fans, so `number` picks the wood. The first is painted red.
 pub view Blade(bearing: Angle, number: Int, is_selected: Bool = false, is_clashing: Bool = false) {
@@ -39,4 +39,19 @@ pub view Motor() {
   <circle class="housing" r="39"/>
   <circle class="iron" r="27"/>
   <circle class="lamp" r="19"/>
+}
+
+// Two strips on a pivot. The red one is fixed at `root`, and the other is `opening` clockwise of
+// it.
+pub view Hinge(root: Angle, opening: Int) {
+  <path class="opening" d={wedge(root, opening, 120.0)}/>
+  <g class="strip fixed" transform={rotation(root)}><Strip/></g>
+  <g class="strip swinging" transform={rotation(wrap(root + opening))}><Strip/></g>
+  <circle class="iron" r="22"/>
+  <circle class="bolt" r="7"/>
+}
+
+view Strip() {
+  <rect x="-11" y="-276" width="22" height="287" rx="11"/>
+  for hole in 1..=8 { <circle class="hole" cy={-22 - 30 * hole} r="4.5"/> }
 }

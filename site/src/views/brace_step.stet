@@ -1,0 +1,52 @@
+// The second step: opening each brace to the angle that the inventor asks for. The blades are out
+// of sight, or they'd serve as a protractor.
+import icons { Icon }
+import ../rules/angles { degree }
+import ../rules/build { BraceIndex, Build }
+import ../rules/hub { braces_per_hub }
+import ../workshop { Step }
+import ./controls { Nudges, Prompt }
+import ./parts { Hinge }
+import ./turntable { Turntable }
+
+pub view BraceStep(build: Build, index: BraceIndex) {
+  live brace = build.braces[index]
+  live previous: Step = if BraceIndex.of(index - 1) is some(earlier) {
+    :brace(earlier)
+  } else {
+    :blades
+  }
+
+  <Prompt title="Open the brace to {@brace.requested / degree}°">
+    <p>
+      "Brace {index + 1} of {braces_per_hub}. The red arm is fixed. Swing the steel one clockwise from it, until the angle between them looks right."
+    </p>
+  </Prompt>
+  <div class="stage">
+    <Turntable label="A hinged brace">
+      <Hinge root={build.bearing(@brace.root)} opening={@brace.opening}/>
+    </Turntable>
+  </div>
+  <div class="controls">
+    <div class="tools">
+      <button on.click={workshop.go_to(@previous)}><Icon name={icons.arrow_left}/>"Back"</button>
+      <Nudges/>
+    </div>
+    <p class="progress" role="status">
+      if build.is_brace_open(index) {
+        "Is that {@brace.requested / degree}°?"
+      } else {
+        "It's still folded."
+      }
+    </p>
+    if BraceIndex.of(index + 1) is some(next) {
+      <button
+        class="primary"
+        disabled={not build.is_brace_open(index)}
+        on.click={workshop.go_to(:brace(next))}
+      >
+        "Tighten it"
+      </button>
+    }
+  </div>
+}
