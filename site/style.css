@@ -14,6 +14,8 @@
   --outline: #2a1d14;
   --brass: #e0b04a;
   --chalk: #d6e9f8;
+  --stretched: #ffab4a;
+  --squeezed: #5fd4e8;
 }
 
 body { background: var(--paper) }
@@ -46,13 +48,14 @@ main { max-width: 76rem; margin: 0 auto; padding: 1rem clamp(0.75rem, 3vw, 2rem)
 }
 
 .prompt { grid-area: prompt; padding: 1.5rem 1.5rem 0 }
+h2 { font-family: var(--font-heading) }
 .prompt h2 { font-size: 1.55rem; line-height: 1.2; outline: none; scroll-margin-top: 8rem }
 .prompt p { margin: 0.5rem 0 0; color: var(--muted-foreground) }
 
 .controls { grid-area: controls; display: flex; flex-direction: column; gap: 0.75rem; padding: 1rem 1.5rem 1.5rem }
 .controls .segmented { display: flex; width: 100% }
 .controls .segmented button { flex: 1 }
-.controls > .primary { min-height: 3rem; font-size: 1.05rem }
+.controls > .primary { margin-top: auto; min-height: 3rem; font-size: 1.05rem }
 .tools { display: flex; gap: 0.5rem }
 .tools button { flex: 1; min-height: 2.6rem; touch-action: manipulation }
 .progress { margin: 0; font-weight: 600; text-align: center }

@@ -4,6 +4,7 @@ import widgets/shortcuts
 import ./keys
 import ./views/blade_step { BladeStep }
 import ./views/brace_step { BraceStep }
+import ./views/report { Report }
 import ./workshop
 
 view Page() {
@@ -13,6 +14,7 @@ view Page() {
       match workshop.step {
         :blades => <BladeStep build={workshop.build}/>
         :brace(index) => <BraceStep key={index} build={workshop.build} index={index}/>
+        :report(hub) => <Report hub={hub}/>
       }
     </section>
   </main>

@@ -47,3 +47,13 @@ pub fn open_brace(tab: BrowserTab, degrees: F64) {
   root = bearing(tab, ".strip.fixed")
   drag(tab, root + brace_opening(tab), root + degrees)
 }
+
+// Builds a whole hub, and misses the two braces by the amounts given.
+pub fn build_hub(tab: BrowserTab, offsets: [F64], misses: (F64, F64) = (0.0, 0.0)) {
+  place_blades(tab, offsets)
+  tab.click("Bolt them down")
+  open_brace(tab, requested(tab) + misses.0)
+  tab.click("Tighten it")
+  open_brace(tab, requested(tab) + misses.1)
+  tab.click("Tighten it and fly")
+}

@@ -1,7 +1,7 @@
 // What's on the bench, and everything that the player can do to it.
 import ./rules/angles { Angle, degree, distance, wrap }
 import ./rules/build { BraceIndex, Build, reach }
-import ./rules/hub { BladeCount }
+import ./rules/hub { BladeCount, Hub }
 import ./rules/plan
 
 // The steps are odd sizes, so that counting presses is no substitute for looking.
@@ -12,7 +12,7 @@ const spacing_of_added_blades = 23 * degree
 // `slip` is how far the part was from the pointer when it was picked up, so that it doesn't jump.
 data Grip { pointer: Int, slip: Int }
 
-pub type Step = blades | brace(BraceIndex)
+pub type Step = blades | brace(BraceIndex) | report(Hub)
 
 pub var step = Step.blades
 pub var build = deal(5)
@@ -25,6 +25,7 @@ var grip: Grip? = none
 live handle: Angle? = match @step {
   :blades => @selected.map(index => @build.bearing(@build.loose[index]))
   :brace(index) => some(@build.bearing(@build.braces[index].arm()))
+  :report(hub) => some(hub.heading)
 }
 
 fn deal(blade_count: BladeCount) -> Build {
@@ -36,11 +37,23 @@ pub fn go_to(next: Step) {
   @grip = none
 }
 
+pub fn finish() {
+  hub = @build.finish() else return
+  go_to(:report(hub))
+}
+
+pub fn start_next_hub() {
+  @build = deal(@build.blade_count)
+  @selected = none
+  go_to(:blades)
+}
+
 fn move_handle(bearing: Angle) {
   offset = @build.offset(bearing)
   match @step {
     :blades => @build.move_blade(@selected else return, offset)
     :brace(index) => @build.open_brace(index, offset - @build.braces[index].root)
+    :report(hub) => @step = :report(hub.turned(wrap(bearing - hub.heading)))
   }
 }
 
@@ -55,6 +68,7 @@ pub fn press(pointer: Int, bearing: Angle) {
   match @step {
     :blades => pick_blade(@build.offset(bearing))
     :brace(_) => if distance(@handle else return, bearing) > reach { move_handle(bearing) }
+    :report(_) => {}
   }
 
   @grip = @handle.map(handle => Grip { pointer, slip: handle - bearing })

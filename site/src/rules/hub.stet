@@ -72,3 +72,11 @@ pub fn Hub.gaps(self) -> List<Int> {
 
 // The size of an even gap, to the nearest tenth of a degree.
 pub fn Hub.even_gap(self) -> Int { full_turn / @blades.size }
+
+// Where the blades would be if they were even, and as near as can be to where they are.
+pub fn Hub.even_blades(self) -> List<Angle> {
+  count = @blades.size
+  even = List.filled_by(count, i => i * full_turn / count)
+  shift = (@blades.sum() - even.sum()) / count
+  even.map(offset => wrap(offset + shift))
+}

@@ -3,6 +3,7 @@ import ./samples { Sketch, hub_of }
 expect hub_of([0, 700, 1450, 2160, 2900]).gaps() == [700, 750, 710, 740, 700]
 expect hub_of([0, 0, 0, 0, 0]).gaps() == [0, 0, 0, 0, 3600]
 expect hub_of([0, 1, 2, 3, 4, 5, 6]).even_gap() == 514
+expect hub_of([0, 620, 1440, 2160, 2880]).even_blades() == [3580, 700, 1420, 2140, 2860]
 
 test "a hub that's turned past the top carries its blades round" {
   hub = hub_of([0, 700, 1450, 2160, 2900], heading: 3000).turned(900)

@@ -47,6 +47,10 @@ pub view BraceStep(build: Build, index: BraceIndex) {
       >
         "Tighten it"
       </button>
+    } else {
+      <button class="primary" disabled={build.finish() is none} on.click={workshop.finish()}>
+        "Tighten it and fly"
+      </button>
     }
   </div>
 }

@@ -13,9 +13,12 @@ pub fn polar(bearing: Int, radius: F64) -> Point {
 // The transform for a part that's drawn pointing up.
 pub fn rotation(bearing: Int) -> Text { "rotate({in_degrees(bearing).to_fixed(1)})" }
 
-// The outline of a slice of pie, which runs clockwise from `from`.
-pub fn wedge(from: Int, size: Int, radius: F64) -> Text {
+// An arc that runs clockwise from `from`.
+pub fn arc(from: Int, size: Int, radius: F64) -> Text {
   long_way = if size > angles.half_turn { 1 } else { 0 }
   (start, end) = (polar(from, radius), polar(from + size, radius))
-  "M 0 0 L {start.text()} A {radius} {radius} 0 {long_way} 1 {end.text()} Z"
+  "M {start.text()} A {radius} {radius} 0 {long_way} 1 {end.text()}"
 }
+
+// The slice of pie inside that arc.
+pub fn wedge(from: Int, size: Int, radius: F64) -> Text { "{arc(from, size, radius)} L 0 0 Z" }

@@ -1,0 +1,94 @@
+// The last step: the hub's marks, and the measurements behind them.
+import ../rules/angles { Angle, degree, signed_text, size_text }
+import ../rules/balance
+import ../rules/hub { Brace, Hub }
+import ../rules/marks { Mark, Marks }
+import ../workshop
+import ./controls { Prompt }
+import ./measured_hub { MeasuredHub }
+import ./shapes { rotation }
+
+table verdict(overall: Mark) -> Str {
+  100     => "Who needs a protractor?"
+  93..=99 => "Smooth as cream"
+  85..=92 => "A gentle shimmy"
+  72..=84 => "Hold on to your teeth"
+  50..=71 => "A flying spin dryer"
+  else    => "Technically, it flew"
+}
+
+pub view Report(hub: Hub) {
+  live marks = marks.marks(hub)
+
+  <Prompt title={verdict(@marks.overall)}>
+    <p class="overall"><strong>{@marks.overall}</strong>" out of 100"</p>
+  </Prompt>
+  <div class="stage">
+    <MeasuredHub hub={hub}/>
+  </div>
+  <div class="controls">
+    <Score name="Evenness" mark={@marks.evenness}>
+      <p class="gap-sum">{gap_sum(hub.gaps())}</p>
+      <p>
+        "The dashed lines are even, at {size_text(hub.even_gap())} apart. This mark counts double."
+      </p>
+    </Score>
+    <Score name="Balance" mark={@marks.balance}>
+      <p class="imbalance">{balance_note(balance.imbalance(hub).grams, @marks)}</p>
+    </Score>
+    <Score name="Braces" mark={@marks.braces}>
+      <div class="braces">
+        for i, brace in hub.braces key i {
+          <BraceResult brace={brace} root={hub.bearing(brace.root)}/>
+        }
+      </div>
+    </Score>
+    <p class="aside">
+      "Drag the hub to turn it. The gaps may look different, but the marks won't change."
+    </p>
+    <button class="primary" on.click={workshop.start_next_hub()}>"Build another hub"</button>
+  </div>
+}
+
+view Score(name: Str, mark: Mark, children: view()) {
+  <div class="score">
+    <h3>"{name} " <span>{mark}</span></h3>
+    <div class="bar"><div style.width="{mark}%"></div></div>
+    children()
+  </div>
+}
+
+// The total is added up from the same numbers that are printed.
+fn gap_sum(gaps: [Int]) -> Text {
+  "{gaps.map(size_text).join(" + ")} = {size_text(gaps.sum())}"
+}
+
+fn balance_note(grams: Int, marks: Marks) -> Text {
+  weight = if grams == 0 {
+    "No side is heavier."
+  } else {
+    "{grams.with_commas()} g heavy on the arrow's side."
+  }
+
+  is_lucky = marks.balance >= 90 and marks.evenness <= 80
+  if is_lucky {
+    "{weight} Your errors canceled, but evenness still counts them."
+  } else {
+    weight
+  }
+}
+
+// The dashed line is where the arm should have been.
+view BraceResult(brace: Brace, root: Angle) {
+  <div class="brace">
+    <svg viewBox="-30 -30 60 60" aria-hidden="true">
+      <circle r="30"/>
+      <path class="fixed" d="M 0 0 V -26" transform={rotation(root)}/>
+      <path class="got" d="M 0 0 V -26" transform={rotation(root + brace.opening)}/>
+      <path class="asked" d="M 0 0 V -29" transform={rotation(root + brace.requested)}/>
+    </svg>
+    <p class="brace-note">
+      "Asked for {brace.requested / degree}°, got {size_text(brace.opening)} ({signed_text(brace.error())})"
+    </p>
+  </div>
+}

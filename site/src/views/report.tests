@@ -1,0 +1,70 @@
+import test_tabs { BrowserTab, css, open_tab }
+import ../player { bearing, blade_count, build_hub, drag, heading }
+
+with test_tabs
+
+fn report_on(offsets: [F64], misses: (F64, F64) = (0.0, 0.0)) -> BrowserTab {
+  tab = open_tab("/")
+  tab.click("{offsets.size + 1} blades")
+  build_hub(tab, offsets, misses: misses)
+  tab
+}
+
+fn marks_shown(tab: BrowserTab) -> List<Text> { tab.texts(css(".overall, .score h3")) }
+
+test "the report measures each gap, and finds the heavy side" {
+  tab = report_on([216.0, 82.0, 288.0, 144.0])
+  expect marks_shown(tab) == ["84 out of 100", "Evenness 80", "Balance 79", "Braces 100"]
+  expect tab.texts(css(".gap .size")) == ["82.0°", "62.0°", "72.0°", "72.0°", "72.0°"]
+  expect tab.texts(css(".gap.stretched .error")) == ["+10.0°"]
+  expect tab.texts(css(".gap.squeezed .error")) == ["−10.0°"]
+  expect tab.is_visible("82.0° + 62.0° + 72.0° + 72.0° + 72.0° = 360.0°")
+  expect tab.is_visible("87 g heavy on the arrow's side.")
+  expect (bearing(tab, ".heavy-side") - heading(tab)).floor_mod(360.0).round_to(1) == 167.0
+}
+
+test "each figure is drawn in the middle of its own gap" {
+  tab = report_on([216.0, 82.0, 288.0, 144.0])
+  x = tab.attribute(css(".gap.squeezed .size"), "x")?.to_float() else panic("it has no x")
+  y = tab.attribute(css(".gap.squeezed .size"), "y")?.to_float() else panic("it has no y")
+  expect (x.atan2(-y).to_degrees() - heading(tab)).floor_mod(360.0).is_near(113.0, 1.0)
+}
+
+test "seven blades can earn a perfect mark, and their gaps still total 360°" {
+  tab = report_on([51.4, 102.9, 154.3, 205.7, 257.1, 308.6])
+  expect marks_shown(tab) == ["100 out of 100", "Evenness 100", "Balance 100", "Braces 100"]
+  expect tab.is_visible("51.4° + 51.5° + 51.4° + 51.4° + 51.4° + 51.5° + 51.4° = 360.0°")
+}
+
+test "errors that cancel earn full marks for balance alone" {
+  tab = report_on([30.0, 60.0, 120.0, 150.0, 180.0, 240.0, 270.0, 300.0])
+  expect marks_shown(tab) == ["66 out of 100", "Evenness 33", "Balance 100", "Braces 100"]
+  expect tab.is_visible("No side is heavier. Your errors canceled, but evenness still counts them.")
+  expect tab.count(css(".heavy-side")) == 0
+}
+
+test "each brace's miss is reported, and unbalances an even hub" {
+  tab = report_on([72.0, 144.0, 216.0, 288.0], misses: (12.0, -4.0))
+  [sharp, blunt] = tab.texts(css(".brace-note")) else panic("there should be two braces")
+  expect sharp.ends_with("(+12.0°)") and blunt.ends_with("(−4.0°)")
+  [_, evenness, balance, braces] = marks_shown(tab) else panic("there should be four marks")
+  expect evenness == "Evenness 100" and balance != "Balance 100" and braces == "Braces 76"
+}
+
+test "turning the finished hub changes nothing in the report" {
+  tab = report_on([69.3, 150.1, 211.8, 290.4], misses: (3.0, -7.5))
+  (first, panel, gaps) =
+    (heading(tab), tab.texts(css(".prompt, .controls")), tab.texts(css(".gap")))
+  drag(tab, 20.0, 157.0)
+  tab.press("right")
+  expect (heading(tab) - first).floor_mod(360.0).round_to(1) == 137.3
+  expect tab.texts(css(".prompt, .controls")) == panel and tab.texts(css(".gap")) == gaps
+}
+
+test "the next hub is bare, and has as many blades to add" {
+  tab = report_on([50.0, 100.0, 150.0, 200.0, 250.0, 300.0])
+  tab.click("Build another hub")
+  expect blade_count(tab) == 1 and tab.is_visible("6 blades to go.")
+  tab.press("right")
+  expect tab.is_disabled("Remove")
+}
