@@ -1,5 +1,6 @@
 // A player for the page's tests, who sees only what's drawn. Angles here are in degrees.
-import test_tabs { BrowserTab, css }
+import json
+import test_tabs { BrowserTab, css, open_blank_tab }
 
 // The bearing of a part, from its transform, which is "rotate(DEGREES)".
 pub fn bearing(tab: BrowserTab, selector: Str) -> F64 {
@@ -55,5 +56,38 @@ pub fn build_hub(tab: BrowserTab, offsets: [F64], misses: (F64, F64) = (0.0, 0.0
   open_brace(tab, requested(tab) + misses.0)
   tab.click("Tighten it")
   open_brace(tab, requested(tab) + misses.1)
+  tab.click("Tighten it and fly")
+}
+
+// A saved hub, in tenths of a degree. Its braces face 30° and 240° from its heading.
+pub fn saved_hub(
+  heading: Int,
+  blades: Str = "0,720,1440,2160,2880",
+  misses: (Int, Int) = (0, 0),
+) -> Text {
+  sharp = json.fill(`{"root":0,"requested":600,"opening":?}`, 600 + misses.0)
+  blunt = json.fill(`{"root":1800,"requested":1200,"opening":?}`, 1200 + misses.1)
+  `{"heading":` + "{heading},\"blades\":[{blades}],\"braces\":[{sharp},{blunt}]" + `}`
+}
+
+pub fn save_logbook(tab: BrowserTab, hubs: [Text]) {
+  tab.store(:local, "logbook", `{"hubs":[` + hubs.join(",") + `]}`)
+}
+
+pub fn open_with(hubs: [Text]) -> BrowserTab {
+  tab = open_blank_tab()
+  save_logbook(tab, hubs)
+  tab.visit("/")
+  tab
+}
+
+// Builds a lopsided hub of five blades, without the pointer.
+pub fn build_by_keys(tab: BrowserTab) {
+  for _ in 0..4 { tab.press("a") }
+  for button in ["Bolt them down", "Tighten it"] {
+    tab.click(button)
+    tab.press("shift+right")
+  }
+
   tab.click("Tighten it and fly")
 }

@@ -1,4 +1,5 @@
 // What's on the bench, and everything that the player can do to it.
+import ./logbook
 import ./rules/angles { Angle, degree, distance, wrap }
 import ./rules/build { BraceIndex, Build, reach }
 import ./rules/hub { BladeCount, Hub }
@@ -15,7 +16,7 @@ data Grip { pointer: Int, slip: Int }
 pub type Step = blades | brace(BraceIndex) | report(Hub)
 
 pub var step = Step.blades
-pub var build = deal(5)
+pub var build = deal(usual_blade_count())
 
 // This is an index into the build's loose blades.
 pub var selected: Int? = none
@@ -28,8 +29,17 @@ live handle: Angle? = match @step {
   :report(hub) => some(hub.heading)
 }
 
+fn usual_blade_count() -> BladeCount { logbook.hubs.last()?.blade_count() else 5 }
+
 fn deal(blade_count: BladeCount) -> Build {
-  plan.next_build([], blade_count, Random.below(1_000_000_000))
+  plan.next_build(logbook.hubs, blade_count, Random.below(1_000_000_000))
+}
+
+// Another tab may have just tested the direction that this hub was dealt.
+task deal_again_if_untouched {
+  restart on logbook.hubs
+
+  if @build.loose.is_empty() { @build = deal(@build.blade_count) }
 }
 
 pub fn go_to(next: Step) {
@@ -39,6 +49,7 @@ pub fn go_to(next: Step) {
 
 pub fn finish() {
   hub = @build.finish() else return
+  logbook.record(hub)
   go_to(:report(hub))
 }
 

@@ -42,6 +42,8 @@ pub fn Hub.new(heading: Angle, others: [Angle], braces: [Brace]) -> Hub {
   Hub { heading, blades, braces }
 }
 
+pub fn Hub.blade_count(self) -> BladeCount { @blades.size }
+
 // Which way a part of the hub points on the screen.
 pub fn Hub.bearing(self, offset: Angle) -> Angle { wrap(@heading + offset) }
 

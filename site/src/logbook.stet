@@ -1,0 +1,11 @@
+// Every hub that's been flown, as it lay on the bench. The browser keeps them between visits.
+import json { Json }
+import storage
+import ./rules/hub { Hub }
+
+data Logbook is Json { hubs: List<Hub> = [] }
+
+live saved = storage.slot("logbook", Logbook {})
+pub live hubs = @saved.value.hubs
+
+pub fn record(hub: Hub) { @saved.change(book => book.hubs.push(hub)) }

@@ -1,0 +1,61 @@
+import test_tabs { BrowserTab, open_tab }
+import ./player { build_by_keys, heading, open_with, saved_hub }
+
+with test_tabs
+
+// Which eighth of the circle the first blade points into, counting clockwise from straight up.
+fn eighth(tab: BrowserTab) -> Int { ((heading(tab) + 22.5) / 45.0).floor().to_int_clamped() % 8 }
+
+fn stored_hubs(tab: BrowserTab) -> List<Hub> {
+  json.decode<Logbook>(tab.stored(:local, "logbook") else "\{}").hubs
+}
+
+test "eight hubs start in eight directions, even with reloads between them" {
+  tab = open_tab("/")
+  var eighths = List<Int>()
+  for round in 0..8 {
+    eighths.push(eighth(tab))
+    build_by_keys(tab)
+    if round % 3 == 0 { tab.reload() } else { tab.click("Build another hub") }
+  }
+
+  expect eighths.sorted() == [0, 1, 2, 3, 4, 5, 6, 7]
+}
+
+test "a visit starts in the least tested direction, with as many blades as last time" {
+  seven = "0,514,1029,1543,2057,2571,3086"
+  tab = open_with([0, 450, 900, 1350, 1800, 2700, 3150].map(at => saved_hub(at, blades: seven)))
+  expect eighth(tab) == 5 and tab.is_visible("6 blades to go.")
+}
+
+test "a hub is saved once, as it lay on the bench, however it's turned afterward" {
+  tab = open_tab("/")
+  built_at = heading(tab)
+  build_by_keys(tab)
+  tab.press("shift+right")
+  expect heading(tab) != built_at
+  tab.click("Build another hub")
+  expect stored_hubs(tab).map(hub => F64(hub.heading) / 10.0) == [built_at]
+}
+
+test "an untouched hub is dealt again when another tab changes the logbook" {
+  tab = open_with([0, 450, 900, 1350, 1800, 2700, 3150].map(at => saved_hub(at)))
+  player.save_logbook(tab, [0, 450, 1350, 1800, 2250, 2700, 3150].map(at => saved_hub(at)))
+  expect eighth(tab) == 2
+}
+
+test "two tabs build at once, and neither loses its work" {
+  (first, second) = (open_tab("/"), open_tab("/"))
+  second.press("a")
+  begun_at = heading(second)
+  build_by_keys(first)
+  expect heading(second) == begun_at and player.blade_count(second) == 2
+  build_by_keys(second)
+  expect stored_hubs(first).size == 2
+}
+
+test "a damaged logbook doesn't stop the game" {
+  tab = open_with([saved_hub(0, blades: "0,2000,100")])
+  build_by_keys(tab)
+  expect stored_hubs(tab).size == 1
+}
