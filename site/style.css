@@ -8,6 +8,7 @@
   --radius: 10px;
   --paper: light-dark(#f7f0e1, #191714);
   --sheet: light-dark(#fffcf4, #24211d);
+  --secondary: light-dark(#f1e8d4, #35312a);
   --rule: light-dark(#e2d6bd, #3b362f);
 
   /* The drawings have the same colors by day and by night. */

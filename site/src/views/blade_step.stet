@@ -5,6 +5,7 @@ import ../rules/build { Build }
 import ../rules/hub { BladeCount }
 import ../workshop
 import ./controls { Nudges, Prompt }
+import ./hangar { Hangar }
 import ./parts { Blade, GhostBlade, Motor }
 import ./turntable { Turntable }
 
@@ -29,6 +30,7 @@ pub view BladeStep(build: Build) {
       }
     </div>
     <Tools build={build}/>
+    <Hangar build={build} remark="I had a protractor this morning. Never mind, you have eyes."/>
     <p class="progress" role="status">{progress(build)}</p>
     <button
       class="primary"

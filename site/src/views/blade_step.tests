@@ -10,6 +10,7 @@ test "each press adds a blade where it lands, until they're all on" {
   expect blade_count(tab) == 1 and progress_shown(tab) == "4 blades to go."
   place_blades(tab, [70.0, 215.5, 144.0])
   expect selected_offset(tab) == 144.0 and progress_shown(tab) == "1 blade to go."
+  expect tab.count(css(".helicopter .blade")) == 4
   place_blades(tab, [290.0, 30.0])
   expect blade_count(tab) == 5 and progress_shown(tab) == "They're all on. Do they look even?"
 

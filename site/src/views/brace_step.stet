@@ -6,6 +6,7 @@ import ../rules/build { BraceIndex, Build }
 import ../rules/hub { braces_per_hub }
 import ../workshop { Step }
 import ./controls { Nudges, Prompt }
+import ./hangar { Hangar }
 import ./parts { Hinge }
 import ./turntable { Turntable }
 
@@ -32,6 +33,10 @@ pub view BraceStep(build: Build, index: BraceIndex) {
       <button on.click={workshop.go_to(@previous)}><Icon name={icons.arrow_left}/>"Back"</button>
       <Nudges/>
     </div>
+    <Hangar
+      build={build}
+      remark="About {@brace.requested / degree} degrees. By which I mean exactly."
+    />
     <p class="progress" role="status">
       if build.is_brace_open(index) {
         "Is that {@brace.requested / degree}°?"
