@@ -2,8 +2,10 @@ import icons { Icon }
 import widgets/dialog
 import widgets/shortcuts
 import ./keys
+import ./pilot
 import ./views/blade_step { BladeStep }
 import ./views/brace_step { BraceStep }
+import ./views/flight_step { FlightStep }
 import ./views/report { Report }
 import ./workshop
 
@@ -14,6 +16,7 @@ view Page() {
       match workshop.step {
         :blades => <BladeStep build={workshop.build}/>
         :brace(index) => <BraceStep key={index} build={workshop.build} index={index}/>
+        :flying(hub) => if pilot.flight is some(flight) { <FlightStep hub={hub} flight={flight}/> }
         :report(hub) => <Report hub={hub}/>
       }
     </section>

@@ -1,8 +1,9 @@
 // The keyboard's shortcuts.
 import widgets/shortcuts { Command }
+import ./pilot
 import ./workshop { large_step, small_step }
 
-pub type Action = nudge(Int) | add_blade | next_blade | remove_blade
+pub type Action = nudge(Int) | add_blade | next_blade | remove_blade | climb(Int)
 
 pub const commands: List<Command<Action>> = [
   Command { id: :add_blade, label: "Add a blade", keys: "a" },
@@ -12,11 +13,20 @@ pub const commands: List<Command<Action>> = [
   Command { id: :nudge(small_step), label: "Nudge clockwise", keys: "right" },
   Command { id: :nudge(-large_step), label: "Swing anticlockwise", keys: "shift+left" },
   Command { id: :nudge(large_step), label: "Swing clockwise", keys: "shift+right" },
+  Command { id: :climb(1), label: "Fly higher", keys: "up" },
+  Command { id: :climb(-1), label: "Fly lower", keys: "down" },
 ]
 
 var listener = shortcuts.Listener()
 
-fn applies(command: Action) -> Bool { command is :nudge(_) or workshop.step == :blades }
+// A key that has no job in this step is left to the browser, so that the page can still scroll.
+fn applies(command: Action) -> Bool {
+  match command {
+    :nudge(_) => true
+    :add_blade | :next_blade | :remove_blade => workshop.step == :blades
+    :climb(_) => workshop.step is :flying(_)
+  }
+}
 
 pub fn press(event: KeyEvent) {
   chosen = @listener.press(event, commands.filter(command => applies(command.id))) else return
@@ -25,5 +35,6 @@ pub fn press(event: KeyEvent) {
     :add_blade => workshop.add_blade()
     :next_blade => workshop.select_next_blade()
     :remove_blade => workshop.remove_blade()
+    :climb(steps) => pilot.climb(steps)
   }
 }

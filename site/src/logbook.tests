@@ -11,6 +11,7 @@ fn stored_hubs(tab: BrowserTab) -> List<Hub> {
 }
 
 test "eight hubs start in eight directions, even with reloads between them" {
+  set_time_limit(120s)
   tab = open_tab("/")
   var eighths = List<Int>()
   for round in 0..8 {

@@ -49,7 +49,7 @@ pub fn open_brace(tab: BrowserTab, degrees: F64) {
   drag(tab, root + brace_opening(tab), root + degrees)
 }
 
-// Builds a whole hub, and misses the two braces by the amounts given.
+// Builds a whole hub and takes off. The two braces are missed by the amounts given.
 pub fn build_hub(tab: BrowserTab, offsets: [F64], misses: (F64, F64) = (0.0, 0.0)) {
   place_blades(tab, offsets)
   tab.click("Bolt them down")
@@ -90,4 +90,5 @@ pub fn build_by_keys(tab: BrowserTab) {
   }
 
   tab.click("Tighten it and fly")
+  tab.click("Skip to the report")
 }

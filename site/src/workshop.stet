@@ -1,5 +1,6 @@
 // What's on the bench, and everything that the player can do to it.
 import ./logbook
+import ./pilot
 import ./rules/angles { Angle, degree, distance, wrap }
 import ./rules/build { BraceIndex, Build, reach }
 import ./rules/hub { BladeCount, Hub }
@@ -13,7 +14,7 @@ const spacing_of_added_blades = 23 * degree
 // `slip` is how far the part was from the pointer when it was picked up, so that it doesn't jump.
 data Grip { pointer: Int, slip: Int }
 
-pub type Step = blades | brace(BraceIndex) | report(Hub)
+pub type Step = blades | brace(BraceIndex) | flying(Hub) | report(Hub)
 
 pub var step = Step.blades
 pub var build = deal(usual_blade_count())
@@ -26,6 +27,7 @@ var grip: Grip? = none
 live handle: Angle? = match @step {
   :blades => @selected.map(index => @build.bearing(@build.loose[index]))
   :brace(index) => some(@build.bearing(@build.braces[index].arm()))
+  :flying(_) => none
   :report(hub) => some(hub.heading)
 }
 
@@ -47,9 +49,23 @@ pub fn go_to(next: Step) {
   @grip = none
 }
 
+// The hub is logged before it flies, so that leaving in midair loses nothing.
 pub fn finish() {
   hub = @build.finish() else return
   logbook.record(hub)
+  take_off(hub)
+}
+
+pub fn take_off(hub: Hub) {
+  pilot.board(hub)
+  go_to(:flying(hub))
+}
+
+task fly_and_report {
+  run while @step is :flying(_)
+
+  :flying(hub) = @step else return
+  await pilot.fly()
   go_to(:report(hub))
 }
 
@@ -64,6 +80,7 @@ fn move_handle(bearing: Angle) {
   match @step {
     :blades => @build.move_blade(@selected else return, offset)
     :brace(index) => @build.open_brace(index, offset - @build.braces[index].root)
+    :flying(_) => {}
     :report(hub) => @step = :report(hub.turned(wrap(bearing - hub.heading)))
   }
 }
@@ -79,7 +96,7 @@ pub fn press(pointer: Int, bearing: Angle) {
   match @step {
     :blades => pick_blade(@build.offset(bearing))
     :brace(_) => if distance(@handle else return, bearing) > reach { move_handle(bearing) }
-    :report(_) => {}
+    :flying(_) | :report(_) => {}
   }
 
   @grip = @handle.map(handle => Grip { pointer, slip: handle - bearing })

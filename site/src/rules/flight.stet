@@ -1,6 +1,7 @@
 // The test flight: off the lawn, through a line of hoops, and down again. Lengths are in the
 // picture's units, and heights are above the ground.
 import math { tau }
+import ./angles { full_turn }
 import ./balance
 import ./hub { Hub }
 import ./marks
@@ -89,6 +90,9 @@ fn eased(seconds: F64) -> F64 {
 // The ground holds the craft still, so the wobble comes on as it climbs.
 fn Flight.wobble(self) -> F64 { @shake.wobble * min(@cruise / widest_wobble, 1.0) }
 fn Flight.swing(self) -> F64 { tau * 1.1 * @seconds }
+
+// How far the rotor has turned. The heavy side comes round once in each turn.
+pub fn Flight.spin(self) -> Int { (@swing() / tau * F64(full_turn)).to_int_clamped() }
 
 pub fn Flight.height(self) -> F64 { @cruise + @wobble() * @swing().sin() }
 pub fn Flight.tilt_degrees(self) -> F64 { -0.3 * @wobble() * @swing().cos() }

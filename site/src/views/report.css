@@ -1,3 +1,5 @@
+.headline { display: flex; align-items: center; justify-content: space-between }
+.landing { margin: 0; font-size: 0.875rem }
 .overall { margin: 0 }
 .overall strong { color: var(--primary-text); font: 700 3.2rem / 1.1 var(--font-heading) }
 

@@ -1,4 +1,5 @@
 // The last step: the hub's marks, and the measurements behind them.
+import ../pilot
 import ../rules/angles { Angle, degree, signed_text, size_text }
 import ../rules/balance
 import ../rules/hub { Brace, Hub }
@@ -21,7 +22,13 @@ pub view Report(hub: Hub) {
   live marks = marks.marks(hub)
 
   <Prompt title={verdict(@marks.overall)}>
-    <p class="overall"><strong>{@marks.overall}</strong>" out of 100"</p>
+    <div class="headline">
+      <p class="overall"><strong>{@marks.overall}</strong>" out of 100"</p>
+      <button class="small" on.click={workshop.take_off(hub)}>"Fly it again"</button>
+    </div>
+    if pilot.hoops_cleared is some(hoops) {
+      <p class="landing">"You landed with {hoops.with_noun("hoop", "hoops")} cleared."</p>
+    }
   </Prompt>
   <div class="stage">
     <MeasuredHub hub={hub}/>

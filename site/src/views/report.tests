@@ -7,6 +7,7 @@ fn report_on(offsets: [F64], misses: (F64, F64) = (0.0, 0.0)) -> BrowserTab {
   tab = open_tab("/")
   tab.click("{offsets.size + 1} blades")
   build_hub(tab, offsets, misses: misses)
+  tab.click("Skip to the report")
   tab
 }
 

@@ -1,0 +1,89 @@
+import test_tabs { BrowserTab, css, open_tab, wait }
+import ../player { build_hub }
+
+with test_tabs
+
+const even = [72.0, 144.0, 216.0, 288.0]
+
+fn flying(offsets: [F64]) -> BrowserTab {
+  tab = open_tab("/")
+  tab.set_frame_rate(10)
+  tab.click("{offsets.size + 1} blades")
+  build_hub(tab, offsets)
+  tab
+}
+
+// The second number of a transform that begins "translate(X Y)".
+fn y_of(tab: BrowserTab, selector: Str) -> F64 {
+  transform = tab.attribute(css(selector), "transform") else panic("it has no transform")
+  (translation, _) = transform.cut(')')
+  translation.cut(' ').1?.to_float() else panic("it isn't a translation")
+}
+
+// How far a part moves up and down in a second of level flight.
+fn sway(tab: BrowserTab, selector: Str) -> F64 {
+  wait(4s)
+  var seen = List<F64>()
+  for _ in 0..10 {
+    wait(100ms)
+    seen.push(y_of(tab, selector))
+  }
+
+  seen.sort_with((a, b) => a < b)
+  seen[9] - seen[0]
+}
+
+test "an even hub flies level" {
+  tab = flying(even)
+  expect sway(tab, ".craft") < 0.1 and sway(tab, ".judder") == 0.0
+}
+
+test "a hub that's 87 g out wobbles by 46 each way" {
+  tab = flying([82.0, 144.0, 216.0, 288.0])
+  expect 85.0 < sway(tab, ".craft") < 92.0 and tab.is_visible("“It's m-m-meant to do that!”")
+}
+
+test "a hub whose errors cancel only rattles" {
+  tab = flying([30.0, 60.0, 120.0, 150.0, 180.0, 240.0, 270.0, 300.0])
+  expect sway(tab, ".craft") < 0.1 and sway(tab, ".judder") > 8.0
+}
+
+test "the keys steer through every hoop, and the report follows the landing" {
+  tab = flying(even)
+  wait(3600ms)
+  expect tab.is_visible("1 of 6 hoops")
+  for keys in ["up", "down down", "up", "up up", "down down"] {
+    for key in keys.split(' ') { tab.press(key) }
+    wait(1615ms)
+  }
+
+  expect tab.is_visible("6 of 6 hoops")
+  wait(3s)
+  expect tab.is_visible("You landed with 6 hoops cleared.")
+    and tab.is_visible("Who needs a protractor?")
+}
+
+test "the craft flies to the pointer's height" {
+  tab = flying(even)
+  tab.point_at(css(".sky"), 400.0, 250.0)
+  wait(4s)
+  expect y_of(tab, ".craft").is_near(250.0, 2.0) and tab.count(css(".tally .missed")) == 1
+}
+
+test "a skipped flight stays over, and flying again starts afresh without logging the hub twice" {
+  tab = flying(even)
+  logged = tab.stored(:local, "logbook")
+  wait(4s)
+  tab.click("Skip to the report")
+  expect tab.count(css(".landing")) == 0
+  tab.click("Fly it again")
+  expect tab.is_visible("0 of 6 hoops")
+  wait(15s)
+  expect tab.texts(css(".landing")) == ["You landed with 3 hoops cleared."]
+  tab.click("Fly it again")
+  tab.click("Skip to the report")
+  tab.click("Build another hub")
+  wait(15s)
+  expect tab.is_visible("4 blades to go.")
+  expect logged is not none and tab.stored(:local, "logbook") == logged
+}

@@ -1,0 +1,66 @@
+// The picture of a flight. The pointer's height in it is where the pilot aims.
+import ../pilot
+import ../rules/angles { Angle }
+import ../rules/flight { Flight, Hoop, hoop_radius }
+import ./helicopter { Helicopter }
+import ./scenery { Scenery, craft_x, ground }
+
+const craft_scale = 0.85
+
+// This is from the craft's middle to its wheels.
+const craft_radius = 69.0
+
+fn y_of(height: F64) -> F64 { ground - craft_radius - height }
+
+fn follow(event: PointerEvent) {
+  pilot.steer(y_of(0.0) - event.y / event.height * scenery.height)
+}
+
+pub view Sky(flight: Flight, blades: [Angle]) {
+  <svg
+    class="sky"
+    viewBox="0 0 {scenery.width} {scenery.height}"
+    preserveAspectRatio="xMinYMid slice"
+    role="img"
+    aria-label="The test flight"
+    on.pointerdown={follow(event)}
+    on.pointermove={follow(event)}
+  >
+    <Scenery distance={flight.distance()}/>
+    <Hoops flight={flight} is_near_side={false}/>
+    <g
+      class="craft"
+      transform="translate({craft_x} {y_of(flight.height())}) rotate({flight.tilt_degrees()})"
+    >
+      <g class="judder" transform="translate(0 {flight.judder()})">
+        <g transform="scale({craft_scale})"><Helicopter blades={blades} spin={flight.spin()}/></g>
+      </g>
+    </g>
+    <Hoops flight={flight} is_near_side={true}/>
+  </svg>
+}
+
+// Each hoop is drawn in two halves, so that the craft passes between them.
+view Hoops(flight: Flight, is_near_side: Bool) {
+  <g transform="translate({craft_x - flight.distance()} 0)">
+    for i, hoop in flight.hoops key i { <HalfHoop hoop={hoop} is_near_side={is_near_side}/> }
+  </g>
+}
+
+view HalfHoop(hoop: Hoop, is_near_side: Bool) {
+  live radius = hoop_radius + craft_radius
+  live half = "M 0 {-@radius} A 34 {@radius} 0 0 {if is_near_side { 0 } else { 1 }} 0 {@radius}"
+
+  <g
+    class="hoop {hoop.outcome.name}"
+    class.far-side={not is_near_side}
+    transform="translate({hoop.distance} {y_of(hoop.height)})"
+  >
+    if not is_near_side {
+      <path class="string" d="M 0 {-@radius} v -36"/>
+      <ellipse class="balloon" cy={-@radius - 58.0} rx="20" ry="24"/>
+    }
+    <path class="rim" d={@half}/>
+    <path class="stripes" d={@half}/>
+  </g>
+}
