@@ -1,8 +1,10 @@
 // The flight that's under way, or else the latest one.
 import ./rules/flight { Flight, aim_step }
 import ./rules/hub { Hub }
+import ./rules/wake { Wake }
 
 pub var flight: Flight? = none
+pub var wake = Wake {}
 
 // It's none if the flight was cut short.
 pub live hoops_cleared: Int? = if @flight is some(flight) and flight.is_over() {
@@ -11,7 +13,10 @@ pub live hoops_cleared: Int? = if @flight is some(flight) and flight.is_over() {
   none
 }
 
-pub fn board(hub: Hub) { @flight = Flight(hub) }
+pub fn board(hub: Hub) {
+  @flight = Flight(hub)
+  @wake = Wake {}
+}
 
 // Returns once the craft has landed.
 pub fn fly() {
@@ -20,7 +25,11 @@ pub fn fly() {
     now = await Window.next_frame()
 
     // A hidden tab gets no frames, so a long gap counts as a short one.
-    if edit @flight is some(flight) { flight.advance(min(now - last_frame, 100.0) / 1000.0) }
+    if edit @flight is some(flight) {
+      flight.advance(min(now - last_frame, 100.0) / 1000.0)
+      @wake.follow(flight)
+    }
+
     last_frame = now
   }
 }

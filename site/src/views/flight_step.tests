@@ -36,6 +36,7 @@ fn sway(tab: BrowserTab, selector: Str) -> F64 {
 test "an even hub flies level" {
   tab = flying(even)
   expect sway(tab, ".craft") < 0.1 and sway(tab, ".judder") == 0.0
+  expect tab.count(css(".loose-bolt")) == 0
 }
 
 test "a hub that's 87 g out wobbles by 46 each way" {
@@ -46,6 +47,7 @@ test "a hub that's 87 g out wobbles by 46 each way" {
 test "a hub whose errors cancel only rattles" {
   tab = flying([30.0, 60.0, 120.0, 150.0, 180.0, 240.0, 270.0, 300.0])
   expect sway(tab, ".craft") < 0.1 and sway(tab, ".judder") > 8.0
+  expect tab.count(css(".loose-bolt")) > 0
 }
 
 test "the keys steer through every hoop, and the report follows the landing" {

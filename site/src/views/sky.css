@@ -1,5 +1,8 @@
 .sky { position: absolute; width: 100%; height: 100%; cursor: ns-resize; touch-action: none }
 
+.puff { fill: white }
+.loose-bolt { fill: var(--brass); stroke: var(--outline); stroke-width: 1.5 }
+
 .hoop { --color: #e2573a; fill: none }
 .cleared { --color: #1f9d61 }
 .missed { --color: #7d858a }

@@ -2,6 +2,7 @@
 import ../pilot
 import ../rules/angles { Angle }
 import ../rules/flight { Flight, Hoop, hoop_radius }
+import ../rules/wake { Speck, lifetime }
 import ./helicopter { Helicopter }
 import ./scenery { Scenery, craft_x, ground }
 
@@ -27,6 +28,7 @@ pub view Sky(flight: Flight, blades: [Angle]) {
     on.pointermove={follow(event)}
   >
     <Scenery distance={flight.distance()}/>
+    <Trail flight={flight}/>
     <Hoops flight={flight} is_near_side={false}/>
     <g
       class="craft"
@@ -38,6 +40,34 @@ pub view Sky(flight: Flight, blades: [Angle]) {
     </g>
     <Hoops flight={flight} is_near_side={true}/>
   </svg>
+}
+
+view Trail(flight: Flight) {
+  <g transform="translate({craft_x - flight.distance()} 0)">
+    for puff in pilot.wake.puffs {
+      worn = (flight.seconds - puff.seconds) / lifetime
+      <circle
+        class="puff"
+        cx={puff.distance}
+        cy={y_of(puff.height) + 30.0}
+        r={5.0 + 11.0 * worn}
+        opacity={0.9 * (1.0 - worn)}
+      />
+    }
+    for bolt in pilot.wake.bolts { <Bolt bolt={bolt} age={flight.seconds - bolt.seconds}/> }
+  </g>
+}
+
+// It's flung up from the rotor, and tumbles as it falls.
+view Bolt(bolt: Speck, age: F64) {
+  live x = bolt.distance + 110.0 * age
+  live y = y_of(bolt.height) - 60.0 - 300.0 * age + 640.0 * age * age
+
+  <path
+    class="loose-bolt"
+    d="M -8 -10 H 8 V -3 H 4 V 12 H -4 V -3 H -8 Z"
+    transform="translate({@x} {@y}) rotate({500.0 * age})"
+  />
 }
 
 // Each hoop is drawn in two halves, so that the craft passes between them.
