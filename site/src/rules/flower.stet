@@ -1,0 +1,64 @@
+// Sums up the readings for each petal of the flower, and for each family of petals.
+import ./directions { Direction, Family }
+import ./readings { Reading }
+
+// With fewer readings than this, any pattern could be luck.
+pub const fewest_for_habit = 6
+
+// `typical` is the median error, so that one wild hub can't bend a petal for good.
+pub data Tally { count: Size, stretched: Size, squeezed: Size, typical: Int? }
+
+pub type Habit = unknown | mixed | squeezes | stretches
+
+pub fn petal(all: [Reading], direction: Direction) -> Tally {
+  claim result.count == all.count(it => it.direction() == direction)
+  claim result.stretched == all.count(it => it.direction() == direction and it.error > 0)
+  claim result.squeezed == all.count(it => it.direction() == direction and it.error < 0)
+
+  tally(all.filter(it => it.direction() == direction))
+}
+
+pub fn family(all: [Reading], family: Family) -> Tally {
+  tally(all.filter(it => it.direction().family == family))
+}
+
+fn tally(group: [Reading]) -> Tally {
+  Tally {
+    count: group.size,
+    stretched: group.count(it => it.error > 0),
+    squeezed: group.count(it => it.error < 0),
+    typical: median(group.map(it => it.error)),
+  }
+}
+
+fn median(errors: [Int]) -> Int? {
+  claim (result is none) == errors.is_empty()
+
+  // A petal is long only if something in it was stretched, and short only if something was
+  // squeezed.
+  claim if result is some(middle) {
+    errors.any(error => error <= middle) and errors.any(error => error >= middle)
+  }
+
+  if errors.is_empty() { return none }
+  sorted = errors.sorted()
+  (sorted[(sorted.size - 1) / 2] + sorted[sorted.size / 2]) / 2
+}
+
+// This is a sign test. One side's lead has to be two standard deviations more than tossing a coin
+// would give it.
+pub fn Tally.habit(self) -> Habit {
+  // Nobody is told of a habit that most of their angles don't show.
+  claim if result == :stretches { 2 * @stretched > @count }
+  claim if result == :squeezes { 2 * @squeezed > @count }
+
+  if @count < fewest_for_habit { return :unknown }
+  if @is_clear_lead(@stretched) { return :stretches }
+  if @is_clear_lead(@squeezed) { return :squeezes }
+  :mixed
+}
+
+fn Tally.is_clear_lead(self, votes: Size) -> Bool {
+  lead = 2 * votes - @count
+  lead > 0 and lead * lead >= 4 * @count
+}
