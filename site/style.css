@@ -9,6 +9,8 @@
   --paper: light-dark(#f7f0e1, #191714);
   --sheet: light-dark(#fffcf4, #24211d);
   --secondary: light-dark(#f1e8d4, #35312a);
+  --stretched-ink: light-dark(#a85200, #ffb865);
+  --squeezed-ink: light-dark(#0a6f83, #74dcee);
   --rule: light-dark(#e2d6bd, #3b362f);
 
   /* The drawings have the same colors by day and by night. */
@@ -27,16 +29,22 @@ main { max-width: 76rem; margin: 0 auto; padding: 1rem clamp(0.75rem, 3vw, 2rem)
 .masthead h1 { font-size: clamp(1.4rem, 4vw, 2rem) }
 .masthead p { margin: 0; color: var(--muted-foreground) }
 
+.sheet {
+  margin-bottom: 1.5rem;
+  padding: clamp(1rem, 3vw, 1.5rem);
+  border: 1px solid var(--rule);
+  border-radius: 18px;
+  background: var(--sheet);
+  box-shadow: 0 12px 32px -18px #3b230a66;
+}
+
 /* Each step fills the workshop with a prompt, a stage and its controls. */
 .workshop {
   display: grid;
   grid-template: "stage prompt" auto "stage controls" 1fr / minmax(0, 1fr) 23rem;
   min-height: clamp(32rem, 100svh - 8rem, 48rem);
+  padding: 0;
   overflow: hidden;
-  border: 1px solid var(--rule);
-  border-radius: 18px;
-  background: var(--sheet);
-  box-shadow: 0 12px 32px -18px #3b230a66;
 }
 
 .stage {
@@ -49,8 +57,8 @@ main { max-width: 76rem; margin: 0 auto; padding: 1rem clamp(0.75rem, 3vw, 2rem)
 }
 
 .prompt { grid-area: prompt; padding: 1.5rem 1.5rem 0 }
-h2 { font-family: var(--font-heading) }
-.prompt h2 { font-size: 1.55rem; line-height: 1.2; outline: none; scroll-margin-top: 8rem }
+h2 { font: 700 clamp(1.3rem, 3vw, 1.55rem) / 1.2 var(--font-heading) }
+.prompt h2 { outline: none; scroll-margin-top: 8rem }
 .prompt p { margin: 0.5rem 0 0; color: var(--muted-foreground) }
 
 .controls { grid-area: controls; display: flex; flex-direction: column; gap: 0.75rem; padding: 1rem 1.5rem 1.5rem }
@@ -65,5 +73,4 @@ h2 { font-family: var(--font-heading) }
   .workshop { grid-template: "prompt" "stage" "controls" / minmax(0, 1fr); min-height: 0 }
   .stage { height: min(100vw - 1.5rem, 75svh) }
   .prompt, .controls { padding: 1rem }
-  .prompt h2 { font-size: 1.3rem }
 }

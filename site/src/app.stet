@@ -2,17 +2,19 @@ import icons { Icon }
 import widgets/dialog
 import widgets/shortcuts
 import ./keys
+import ./logbook
 import ./pilot
 import ./views/blade_step { BladeStep }
 import ./views/brace_step { BraceStep }
 import ./views/flight_step { FlightStep }
 import ./views/report { Report }
+import ./views/your_eye { YourEye }
 import ./workshop
 
 view Page() {
   <main on.keydown={keys.press(event)}>
     <Masthead/>
-    <section class="workshop" aria-label="Workshop">
+    <section class="sheet workshop" aria-label="Workshop">
       match workshop.step {
         :blades => <BladeStep build={workshop.build}/>
         :brace(index) => <BraceStep key={index} build={workshop.build} index={index}/>
@@ -20,6 +22,7 @@ view Page() {
         :report(hub) => <Report hub={hub}/>
       }
     </section>
+    <YourEye hubs={logbook.hubs}/>
   </main>
 }
 

@@ -7,6 +7,7 @@
 .score p, .aside { margin: 0; color: var(--muted-foreground); font-size: 0.875rem; line-height: 1.4 }
 .score .gap-sum { color: var(--foreground) }
 .aside { padding-top: 0.6rem; border-top: 1px dashed var(--rule) }
+.to-flower { font-size: 0.875rem }
 
 .braces { display: grid; grid-template-columns: 1fr 1fr; gap: 0.5rem }
 .brace { display: flex; align-items: center; gap: 0.45rem }

@@ -53,6 +53,7 @@ pub view Report(hub: Hub) {
     <p class="aside">
       "Drag the hub to turn it. The gaps may look different, but the marks won't change."
     </p>
+    <a class="to-flower" href="#your-eye">"See what this did to your flower"</a>
     <button class="primary" on.click={workshop.start_next_hub()}>"Build another hub"</button>
   </div>
 }

@@ -1,0 +1,69 @@
+import test_tabs { BrowserTab, css, open_tab }
+import ../player { build_by_keys, open_with, saved_hub }
+
+with test_tabs
+
+// Its gaps are 76°, 70°, 69°, 72° and 73°. From a heading of 322°, they face 0°, 73°, 142.5°, 213°
+// and 285.5°. Its braces face 354° and 197°.
+fn uneven_hub() -> Text {
+  saved_hub(3220, blades: "0,760,1460,2150,2870", misses: (40, -100))
+}
+
+fn figures(tab: BrowserTab) -> Text { tab.texts(css(".petal .figure")).join(" ") }
+
+fn petal_length(tab: BrowserTab, name: Str) -> Text? {
+  tab.attribute(css(".petal.{name} .length"), "transform")
+}
+
+test "the flower is blank until a hub has flown" {
+  tab = open_tab("/")
+  expect figures(tab) == "? ? ? ? ? ? ? ?"
+  expect tab.is_visible("Fly your first hub, and the flower will start to open.")
+  build_by_keys(tab)
+  expect tab.texts(css(".flower .total")) == ["7"] and tab.count(css(".dot")) == 7
+}
+
+test "each petal shows the angles that faced its way, clockwise from the top" {
+  tab = open_with([uneven_hub()])
+  expect figures(tab) == "+4.0° ? −2.0° −3.0° −10.0° 0.0° +1.0° ?"
+  expect tab.name_of(css(".petal.up")) == "Facing up: +4.0°, from 2 angles"
+  tab.click("Blades")
+  expect figures(tab) == "+4.0° ? −2.0° −3.0° ? 0.0° +1.0° ?"
+  tab.click("Braces")
+  expect figures(tab) == "+4.0° ? ? ? −10.0° ? ? ?"
+}
+
+test "a stretched petal passes the ring, and a squeezed one falls short of it" {
+  tab = open_with([uneven_hub()])
+  expect tab.attribute(css(".true-ring"), "r") == "172"
+  expect petal_length(tab, "down_left") == "scale(1.720)"
+  expect petal_length(tab, "up.stretched") == "scale(2.160)"
+  expect petal_length(tab, "right.squeezed") == "scale(1.500)"
+  expect petal_length(tab, "down.squeezed") == "scale(0.840)"
+  expect tab.attribute(css(".petal.right > g"), "transform") == "rotate(90.0)"
+}
+
+test "habits are named once there's enough to go on" {
+  tab = open_with(List.filled(6, uneven_hub()))
+  tab.click("Blades")
+  expect tab.texts(css(".findings strong"))
+    == ["You stretch these", "No clear habit", "No clear habit"]
+  expect tab.texts(css(".findings li p")) == [
+    "Typically +4.0°, with 6 too wide and 0 too narrow.",
+    "Typically −1.5°, with 0 too wide and 6 too narrow.",
+    "Typically −0.5°, with 6 too wide and 6 too narrow.",
+  ]
+
+  player.save_logbook(tab, List.filled(3, saved_hub(3220, blades: "0,760,1460,2150,2860")))
+  expect tab.texts(css(".findings strong"))
+    == ["Too early to say", "You squeeze these", "No clear habit"]
+  expect tab.is_visible("Measured 3 of the 6 that it takes.")
+}
+
+test "turning a finished hub leaves the flower as it was" {
+  tab = open_tab("/")
+  build_by_keys(tab)
+  before = figures(tab)
+  for _ in 0..10 { tab.press("shift+right") }
+  expect figures(tab) == before
+}
