@@ -8,6 +8,7 @@
   --radius: 10px;
   --paper: light-dark(#f7f0e1, #191714);
   --sheet: light-dark(#fffcf4, #24211d);
+  --background: var(--sheet);
   --secondary: light-dark(#f1e8d4, #35312a);
   --stretched-ink: light-dark(#a85200, #ffb865);
   --squeezed-ink: light-dark(#0a6f83, #74dcee);

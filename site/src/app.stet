@@ -6,6 +6,7 @@ import ./logbook
 import ./pilot
 import ./views/blade_step { BladeStep }
 import ./views/brace_step { BraceStep }
+import ./views/flight_log { FlightLog }
 import ./views/flight_step { FlightStep }
 import ./views/report { Report }
 import ./views/your_eye { YourEye }
@@ -23,6 +24,8 @@ view Page() {
       }
     </section>
     <YourEye hubs={logbook.hubs}/>
+    if not logbook.hubs.is_empty() { <FlightLog hubs={logbook.hubs}/> }
+    <dialog.ConfirmDialog/>
   </main>
 }
 

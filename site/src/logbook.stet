@@ -9,3 +9,5 @@ live saved = storage.slot("logbook", Logbook {})
 pub live hubs = @saved.value.hubs
 
 pub fn record(hub: Hub) { @saved.change(book => book.hubs.push(hub)) }
+
+pub fn clear() { @saved.set(Logbook {}) }

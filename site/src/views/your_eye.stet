@@ -7,10 +7,10 @@ import ../rules/readings { Part }
 import ./flower_chart { FlowerChart }
 import ./shapes { wedge }
 
-table Source | label: Str | part: Part? {
-  both       | "Both"     | none
-  gaps       | "Blades"   | :gap
-  braces     | "Braces"   | :brace
+table Source | label: Str    | part: Part? {
+  both       | "All angles"  | none
+  gaps       | "Blades only" | :gap
+  braces     | "Braces only" | :brace
 }
 
 table finding(habit: Habit) -> Str {

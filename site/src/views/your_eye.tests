@@ -27,9 +27,9 @@ test "each petal shows the angles that faced its way, clockwise from the top" {
   tab = open_with([uneven_hub()])
   expect figures(tab) == "+4.0° ? −2.0° −3.0° −10.0° 0.0° +1.0° ?"
   expect tab.name_of(css(".petal.up")) == "Facing up: +4.0°, from 2 angles"
-  tab.click("Blades")
+  tab.click("Blades only")
   expect figures(tab) == "+4.0° ? −2.0° −3.0° ? 0.0° +1.0° ?"
-  tab.click("Braces")
+  tab.click("Braces only")
   expect figures(tab) == "+4.0° ? ? ? −10.0° ? ? ?"
 }
 
@@ -45,7 +45,7 @@ test "a stretched petal passes the ring, and a squeezed one falls short of it" {
 
 test "habits are named once there's enough to go on" {
   tab = open_with(List.filled(6, uneven_hub()))
-  tab.click("Blades")
+  tab.click("Blades only")
   expect tab.texts(css(".findings strong"))
     == ["You stretch these", "No clear habit", "No clear habit"]
   expect tab.texts(css(".findings li p")) == [

@@ -1,0 +1,48 @@
+import test_tabs { BrowserTab, css, open_tab }
+import ../player { build_by_keys, open_with, saved_hub }
+
+with test_tabs
+
+fn three_flights() -> BrowserTab {
+  open_with([
+    saved_hub(0, blades: "0,820,1440,2160,2880"),
+    saved_hub(900, blades: "0,300,600,1200,1500,1800,2400,2700,3000"),
+    saved_hub(2300, misses: (100, 0)),
+  ])
+}
+
+fn row(tab: BrowserTab, place: Int) -> Text {
+  tab.texts(css("tbody tr:nth-child({place}) td")).join(", ")
+}
+
+test "the logbook lists each flight's marks, newest first, and the best for each kind of hub" {
+  tab = three_flights()
+  expect row(tab, 1) == "No. 3, 5, down-left, 100, 92, 85, 94"
+  expect row(tab, 2) == "No. 2, 9, right, 33, 100, 100, 66"
+  expect row(tab, 3) == "No. 1, 5, up, 80, 79, 100, 84"
+  expect tab.texts(css(".stats dd")) == ["3", "94", "–", "66"]
+}
+
+test "flights can be sorted by their mark" {
+  tab = three_flights()
+  tab.click("Mark")
+  expect tab.texts(css(".hub")) == ["No. 2", "No. 1", "No. 3"]
+}
+
+test "clearing the logbook asks first, and then empties the flower too" {
+  tab = three_flights()
+  tab.click("Clear the logbook")
+  tab.press("escape")
+  expect tab.count(css(".hub")) == 3 and tab.texts(css(".flower .total")) == ["25"]
+  tab.click("Clear the logbook")
+  tab.click("Clear it")
+  tab.reload()
+  expect tab.count(css(".hub")) == 0 and tab.texts(css(".flower .total")) == ["0"]
+}
+
+test "a flight is logged with the mark that its report gives" {
+  tab = open_tab("/")
+  build_by_keys(tab)
+  expect tab.texts(css("tbody td:last-child")) == tab.texts(css(".overall strong"))
+  expect tab.count(css(".hub")) == 1
+}
