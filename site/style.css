@@ -39,6 +39,9 @@ main { max-width: 76rem; margin: 0 auto; padding: 1rem clamp(0.75rem, 3vw, 2rem)
   box-shadow: 0 12px 32px -18px #3b230a66;
 }
 
+.segmented { display: flex; width: 100% }
+.segmented button { flex: 1; padding-inline: 0.25rem }
+
 /* Each step fills the workshop with a prompt, a stage and its controls. */
 .workshop {
   display: grid;
@@ -63,15 +66,14 @@ h2 { font: 700 clamp(1.3rem, 3vw, 1.55rem) / 1.2 var(--font-heading) }
 .prompt p { margin: 0.5rem 0 0; color: var(--muted-foreground) }
 
 .controls { grid-area: controls; display: flex; flex-direction: column; gap: 0.75rem; padding: 1rem 1.5rem 1.5rem }
-.controls .segmented { display: flex; width: 100% }
-.controls .segmented button { flex: 1 }
 .controls > .primary { margin-top: auto; min-height: 3rem; font-size: 1.05rem }
 .tools { display: flex; gap: 0.5rem }
-.tools button { flex: 1; min-height: 2.6rem; touch-action: manipulation }
+.tools button { flex: 1; min-height: 2.6rem; padding-inline: 0.5rem; touch-action: manipulation }
 .progress { margin: 0; font-weight: 600; text-align: center }
 
 @media (max-width: 52rem) {
   .workshop { grid-template: "prompt" "stage" "controls" / minmax(0, 1fr); min-height: 0 }
   .stage { height: min(100vw - 1.5rem, 75svh) }
-  .prompt, .controls { padding: 1rem }
+  .prompt, .controls { padding: 0.9rem 1rem }
+  .prompt p, .masthead p { font-size: 0.875rem }
 }

@@ -49,14 +49,21 @@ pub fn open_brace(tab: BrowserTab, degrees: F64) {
   drag(tab, root + brace_opening(tab), root + degrees)
 }
 
-// Builds a whole hub and takes off. The two braces are missed by the amounts given.
-pub fn build_hub(tab: BrowserTab, offsets: [F64], misses: (F64, F64) = (0.0, 0.0)) {
+// Builds a whole hub and takes off. It misses the two braces by the amounts given, and returns the
+// angles that they asked for.
+pub fn build_hub(tab: BrowserTab, offsets: [F64], misses: (F64, F64) = (0.0, 0.0)) -> ignorable (
+  F64,
+  F64,
+) {
   place_blades(tab, offsets)
   tab.click("Bolt them down")
-  open_brace(tab, requested(tab) + misses.0)
+  sharp = requested(tab)
+  open_brace(tab, sharp + misses.0)
   tab.click("Tighten it")
-  open_brace(tab, requested(tab) + misses.1)
+  blunt = requested(tab)
+  open_brace(tab, blunt + misses.1)
   tab.click("Tighten it and fly")
+  (sharp, blunt)
 }
 
 // A saved hub, in tenths of a degree. Its braces face 30° and 240° from its heading.

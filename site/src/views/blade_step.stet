@@ -7,7 +7,7 @@ import ../workshop
 import ./controls { Nudges, Prompt }
 import ./hangar { Hangar }
 import ./parts { Blade, GhostBlade, Motor }
-import ./turntable { Turntable }
+import ./turntable { Hint, Turntable }
 
 const blade_counts: List<BladeCount> = [5, 7, 9]
 
@@ -61,6 +61,9 @@ view Rotor(build: Build) {
   >
     if @hovered is some(bearing) and build.has_room_at(build.offset(bearing)) {
       <GhostBlade bearing={bearing}/>
+    }
+    if build.loose.is_empty() {
+      <Hint part={build.heading} text="Press the table to add a blade"/>
     }
     <Blade bearing={build.heading} number={0}/>
     for index, offset in build.loose key index {

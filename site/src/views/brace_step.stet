@@ -8,7 +8,7 @@ import ../workshop { Step }
 import ./controls { Nudges, Prompt }
 import ./hangar { Hangar }
 import ./parts { Hinge }
-import ./turntable { Turntable }
+import ./turntable { Hint, Turntable }
 
 pub view BraceStep(build: Build, index: BraceIndex) {
   live brace = build.braces[index]
@@ -25,6 +25,9 @@ pub view BraceStep(build: Build, index: BraceIndex) {
   </Prompt>
   <div class="stage">
     <Turntable label="A hinged brace">
+      if not build.is_brace_open(index) {
+        <Hint part={build.bearing(@brace.root)} text="Swing the steel arm open"/>
+      }
       <Hinge root={build.bearing(@brace.root)} opening={@brace.opening}/>
     </Turntable>
   </div>

@@ -30,6 +30,13 @@ test "the arm jumps to a press that's far from it, and stops when it's flat or f
   expect brace_opening(tab) == 5.0 and tab.is_visible("It's still folded.")
 }
 
+test "a key that's held goes on swinging the arm" {
+  tab = at_first_brace()
+  tab.key_down("right")
+  for _ in 0..3 { tab.key_repeat("right") }
+  expect brace_opening(tab) == 6.2
+}
+
 test "the keys swing a brace, and leave the blades alone" {
   tab = at_first_brace()
   for key in ["shift+right", "shift+right", "left", "backspace"] { tab.press(key) }

@@ -18,7 +18,7 @@ pub view MeasuredHub(hub: Hub) {
       for i, blade in hub.blades key i { <Blade bearing={hub.bearing(blade)} number={i}/> }
     </g>
     for i, even in hub.even_blades() key i {
-      <path class="even-line" d="M 0 -110 V -262" transform={rotation(hub.bearing(even))}/>
+      <path class="even-line" d="M 0 -110 V -238" transform={rotation(hub.bearing(even))}/>
     }
     <Motor/>
     if @imbalance.grams > 0 {

@@ -13,7 +13,8 @@
 .brace { display: flex; align-items: center; gap: 0.45rem }
 .brace svg { flex: none; width: 3.3rem; stroke-linecap: round }
 .brace circle { fill: #1b4a73 }
-.brace p { font-size: 0.8rem }
+.brace p { display: grid; font-size: 0.82rem; line-height: 1.3 }
+.brace strong { color: var(--foreground) }
 .fixed { stroke: #e2573a; stroke-width: 3.5 }
 .got { stroke: #cfd8dc; stroke-width: 3 }
 .asked { stroke: var(--brass); stroke-width: 1.5; stroke-dasharray: 3 3 }

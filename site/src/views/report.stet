@@ -96,7 +96,9 @@ view BraceResult(brace: Brace, root: Angle) {
       <path class="asked" d="M 0 0 V -29" transform={rotation(root + brace.requested)}/>
     </svg>
     <p class="brace-note">
-      "Asked for {brace.requested / degree}°, got {size_text(brace.opening)} ({signed_text(brace.error())})"
+      <span>"Asked for {brace.requested / degree}°"</span>
+      <span>"Set to {size_text(brace.opening)}"</span>
+      <strong>{signed_text(brace.error())}</strong>
     </p>
   </div>
 }

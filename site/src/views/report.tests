@@ -45,9 +45,14 @@ test "errors that cancel earn full marks for balance alone" {
 }
 
 test "each brace's miss is reported, and unbalances an even hub" {
-  tab = report_on([72.0, 144.0, 216.0, 288.0], misses: (12.0, -4.0))
-  [sharp, blunt] = tab.texts(css(".brace-note")) else panic("there should be two braces")
-  expect sharp.ends_with("(+12.0°)") and blunt.ends_with("(−4.0°)")
+  tab = open_tab("/")
+  (sharp, blunt) = build_hub(tab, [72.0, 144.0, 216.0, 288.0], misses: (12.0, -4.0))
+  tab.click("Skip to the report")
+  expect tab.texts(css(".brace-note > *")) == [
+    "Asked for {sharp.to_fixed(0)}°", "Set to {(sharp + 12.0).to_fixed(1)}°", "+12.0°",
+    "Asked for {blunt.to_fixed(0)}°", "Set to {(blunt - 4.0).to_fixed(1)}°", "−4.0°",
+  ]
+
   [_, evenness, balance, braces] = marks_shown(tab) else panic("there should be four marks")
   expect evenness == "Evenness 100" and balance != "Balance 100" and braces == "Braces 76"
 }

@@ -24,7 +24,10 @@ pub view Scenery(distance: F64) {
   <Sun/>
   <Layer shift={distance * 0.12}><Clouds/></Layer>
   <Layer shift={distance * 0.2}>
-    <path class="far" d="M 0 560 Q 150 490 320 555 T 620 570 T 930 540 T 1201 560 V 760 H 0 Z"/>
+    <path
+      class="far"
+      d="M 0 525 C 160 525 260 585 440 585 S 660 530 790 530 S 900 560 980 560 S 1100 525 1201 525 V 760 H 0 Z"
+    />
   </Layer>
   <Layer shift={distance * 0.5}><Farmland/></Layer>
   <Layer shift={distance}><Verge/></Layer>
@@ -74,7 +77,10 @@ view Clouds() {
 }
 
 view Farmland() {
-  <path class="near" d="M 0 640 Q 200 580 420 630 T 820 625 T 1201 640 V 760 H 0 Z"/>
+  <path
+    class="near"
+    d="M 0 625 C 90 625 120 605 220 605 S 440 650 600 650 S 860 600 980 600 S 1120 625 1201 625 V 760 H 0 Z"
+  />
   for x in [150, 215, 560, 900, 955, 1100] {
     <g transform="translate({x} {640 + x % 23})">
       <path class="trunk" d="M 0 26 V -30"/>

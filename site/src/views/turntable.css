@@ -9,3 +9,4 @@
 .turntable:active { cursor: grabbing }
 .table { fill: #1b4a73; stroke: #ffffff38; stroke-width: 2 }
 .groove { fill: none; stroke: #ffffff14; stroke-width: 1.5 }
+.hint { fill: var(--chalk); font: italic 30px var(--font-heading); text-anchor: middle }

@@ -40,3 +40,10 @@ pub view Turntable(label: Str, children: view(), on.hover: Angle?) {
     children()
   </svg>
 }
+
+// A line of advice, written on the half of the table that the part at `part` leaves clear.
+pub view Hint(part: Angle, text: Str) {
+  <text class="hint" y={if angles.distance(part, 0) < 90 * angles.degree { 150 } else { -135 }}>
+    {text}
+  </text>
+}

@@ -8,8 +8,6 @@ header { grid-area: header }
 .chart { grid-area: chart; align-self: center }
 .findings { grid-area: findings }
 p { margin: 0.5rem 0 0; color: var(--muted-foreground) }
-.segmented { display: flex; width: 100% }
-.segmented button { flex: 1 }
 
 .stretches { --ink: var(--stretched-ink); --fill: var(--stretched) }
 .squeezes { --ink: var(--squeezed-ink); --fill: var(--squeezed) }

@@ -1,0 +1,51 @@
+import test_tabs { BrowserTab, css, open_tab }
+import ./player { build_by_keys, build_hub, open_with, saved_hub }
+
+with test_tabs
+
+fn fits(tab: BrowserTab) -> Bool {
+  ["html", ".controls"].all(selector => not tab.overflows_horizontally(css(selector)))
+}
+
+test "every step fits a small phone" {
+  tab = open_with([saved_hub(0)])
+  tab.resize(340, 700)
+  expect fits(tab)
+  build_hub(tab, [70.0, 150.0, 210.0, 290.0])
+  expect fits(tab)
+  tab.click("Skip to the report")
+  expect fits(tab)
+}
+
+test "each step's heading takes the focus" {
+  tab = open_tab("/")
+  build_by_keys(tab)
+  expect tab.is_focused(css(".prompt h2"))
+  tab.click("Build another hub")
+  expect tab.is_focused(css(".prompt h2"))
+}
+
+test "the list of keys opens, and keys don't reach the bench behind it" {
+  tab = open_tab("/")
+  tab.click("Keys")
+  tab.press("a")
+  expect tab.is_visible("Swing clockwise") and player.blade_count(tab) == 1
+  tab.click("Close")
+  tab.press("a")
+  expect not tab.is_visible("Swing clockwise") and player.blade_count(tab) == 2
+}
+
+test "a flight still gets its report when the browser has no room to save it" {
+  tab = open_tab("/")
+  tab.set_storage_full(true)
+  build_by_keys(tab)
+  expect tab.is_visible("Technically, it flew")
+}
+
+test "random use breaks nothing, before a flight or after one" {
+  set_time_limit(120s)
+  tab = open_with([saved_hub(0)])
+  tab.set_frame_rate(2)
+  if each(false, true) { build_by_keys(tab) }
+  tab.run_random_steps(60)
+}
