@@ -9,7 +9,7 @@
   --paper: light-dark(#f7f0e1, #191714);
   --sheet: light-dark(#fffcf4, #24211d);
   --background: var(--sheet);
-  --secondary: light-dark(#f1e8d4, #35312a);
+  --secondary: light-dark(#f1e8d4, #302c26);
   --stretched-ink: light-dark(#a85200, #ffb865);
   --squeezed-ink: light-dark(#0a6f83, #74dcee);
   --rule: light-dark(#e2d6bd, #3b362f);

@@ -10,10 +10,12 @@ pub fn bearing(tab: BrowserTab, selector: Str) -> F64 {
 
 pub fn heading(tab: BrowserTab) -> F64 { bearing(tab, ".turntable .blade.first") }
 
-// How far clockwise of the first blade the selected one is.
-pub fn selected_offset(tab: BrowserTab) -> F64 {
-  (bearing(tab, ".turntable .blade.selected") - heading(tab)).floor_mod(360.0).round_to(1)
+// How far clockwise of the first blade a part is.
+pub fn offset(tab: BrowserTab, selector: Str) -> F64 {
+  (bearing(tab, selector) - heading(tab)).floor_mod(360.0).round_to(1)
 }
+
+pub fn selected_offset(tab: BrowserTab) -> F64 { offset(tab, ".turntable .blade.selected") }
 
 pub fn point(tab: BrowserTab, degrees: F64, radius: F64 = 300.0) {
   radians = degrees.to_radians()
@@ -29,7 +31,7 @@ pub fn drag(tab: BrowserTab, from: F64, to: F64) {
 
 pub fn place_blades(tab: BrowserTab, offsets: [F64]) {
   first = heading(tab)
-  for offset in offsets { drag(tab, first + offset, first + offset) }
+  for degrees in offsets { drag(tab, first + degrees, first + degrees) }
 }
 
 pub fn blade_count(tab: BrowserTab) -> Int { tab.count(css(".turntable .blade")) }

@@ -12,7 +12,8 @@ const sharp_degrees = [20, 25, 30, 35, 40, 45, 50, 55, 60, 65, 70, 75, 80]
 pub fn next_build(flown: [Hub], blade_count: BladeCount, seed: Int) -> Build {
   // No direction has had fewer hubs start in it than the one that's chosen.
   claim every other: Direction {
-    starts(flown, direction_of(result.heading)) <= starts(flown, other)
+    flown.count(hub => direction_of(hub.heading) == direction_of(result.heading))
+      <= flown.count(hub => direction_of(hub.heading) == other)
   }
 
   var rng = random.new(seed)
@@ -23,7 +24,7 @@ pub fn next_build(flown: [Hub], blade_count: BladeCount, seed: Int) -> Build {
 }
 
 // How many hubs were built with their first blade pointing this way.
-pub fn starts(flown: [Hub], direction: Direction) -> Int {
+fn starts(flown: [Hub], direction: Direction) -> Int {
   flown.count(hub => direction_of(hub.heading) == direction)
 }
 

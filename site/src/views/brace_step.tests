@@ -19,6 +19,18 @@ test "a brace can't be tightened until it's been opened" {
   expect brace_opening(tab) == 5.0 and requested(tab) > 90.0
 }
 
+test "the brace is judged at the bearing where the logbook and the report then have it" {
+  tab = at_first_brace()
+  root = bearing(tab, ".strip.fixed")
+  for button in ["Tighten it", "Tighten it and fly"] {
+    tab.press("right")
+    tab.click(button)
+  }
+
+  tab.click("Skip to the report")
+  expect bearing(tab, ".brace:first-child .fixed") == root
+}
+
 test "the arm jumps to a press that's far from it, and stops when it's flat or folded" {
   tab = at_first_brace()
   root = bearing(tab, ".strip.fixed")

@@ -54,6 +54,7 @@ test "the keys steer through every hoop, and the report follows the landing" {
   tab = flying(even)
   wait(3600ms)
   expect tab.is_visible("1 of 6 hoops")
+  expect y_of(tab, ".hoop.cleared.far-side").is_near(y_of(tab, ".craft"), 1.0)
   for keys in ["up", "down down", "up", "up up", "down down"] {
     for key in keys.split(' ') { tab.press(key) }
     wait(1615ms)

@@ -1,5 +1,6 @@
 import test_tabs { BrowserTab, css, open_tab }
-import ../player { bearing, blade_count, build_hub, drag, heading }
+import ../player { bearing, blade_count, build_hub, drag, heading, offset }
+import ./shapes
 
 with test_tabs
 
@@ -21,7 +22,7 @@ test "the report measures each gap, and finds the heavy side" {
   expect tab.texts(css(".gap.squeezed .error")) == ["−10.0°"]
   expect tab.is_visible("82.0° + 62.0° + 72.0° + 72.0° + 72.0° = 360.0°")
   expect tab.is_visible("87 g heavy on the arrow's side.")
-  expect (bearing(tab, ".heavy-side") - heading(tab)).floor_mod(360.0).round_to(1) == 167.0
+  expect offset(tab, ".heavy-side") == 167.0
 }
 
 test "each figure is drawn in the middle of its own gap" {
@@ -29,6 +30,14 @@ test "each figure is drawn in the middle of its own gap" {
   x = tab.attribute(css(".gap.squeezed .size"), "x")?.to_float() else panic("it has no x")
   y = tab.attribute(css(".gap.squeezed .size"), "y")?.to_float() else panic("it has no y")
   expect (x.atan2(-y).to_degrees() - heading(tab)).floor_mod(360.0).is_near(113.0, 1.0)
+}
+
+test "the dashed lines are even, and each blade and band is drawn where it was measured" {
+  tab = report_on([216.0, 82.0, 288.0, 144.0])
+  expect offset(tab, ".even-line:first-of-type") == 2.0
+  expect offset(tab, ".turntable .blade:nth-child(2)") == 82.0
+  first = (heading(tab) * 10.0).round().to_int_clamped()
+  expect tab.attribute(css(".gap.squeezed path"), "d") == shapes.arc(first + 820, 620, 192.0)
 }
 
 test "seven blades can earn a perfect mark, and their gaps still total 360°" {
@@ -53,6 +62,9 @@ test "each brace's miss is reported, and unbalances an even hub" {
     "Asked for {blunt.to_fixed(0)}°", "Set to {(blunt - 4.0).to_fixed(1)}°", "−4.0°",
   ]
 
+  (asked, got) =
+    (bearing(tab, ".brace:first-child .asked"), bearing(tab, ".brace:first-child .got"))
+  expect (got - asked).is_near(12.0, 0.01)
   [_, evenness, balance, braces] = marks_shown(tab) else panic("there should be four marks")
   expect evenness == "Evenness 100" and balance != "Balance 100" and braces == "Braces 76"
 }

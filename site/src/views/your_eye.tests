@@ -43,6 +43,13 @@ test "a stretched petal passes the ring, and a squeezed one falls short of it" {
   expect tab.attribute(css(".petal.right > g"), "transform") == "rotate(90.0)"
 }
 
+test "a dot lies in its angle's direction, as far out as its error" {
+  // The first gap faces straight up, and is 4° too wide.
+  tab = open_with([uneven_hub()])
+  expect tab.attribute(css(".true-ring + .dot"), "cx") == "0"
+  expect tab.attribute(css(".true-ring + .dot"), "cy") == "-216"
+}
+
 test "habits are named once there's enough to go on" {
   tab = open_with(List.filled(6, uneven_hub()))
   tab.click("Blades only")
