@@ -20,6 +20,7 @@ test "the logbook lists each flight's marks, newest first, and the best for each
   expect row(tab, 1) == "No. 3, 5, down-left, 100, 92, 85, 94"
   expect row(tab, 2) == "No. 2, 9, right, 33, 100, 100, 66"
   expect row(tab, 3) == "No. 1, 5, up, 80, 79, 100, 84"
+  expect player.bearing(tab, "tbody tr:first-child path:last-child") == 158.0
   expect tab.texts(css(".stats dd")) == ["3", "94", "–", "66"]
 }
 

@@ -42,6 +42,10 @@ test "an even hub flies level" {
 test "a hub that's 87 g out wobbles by 46 each way" {
   tab = flying([82.0, 144.0, 216.0, 288.0])
   expect 85.0 < sway(tab, ".craft") < 92.0 and tab.is_visible("“It's m-m-meant to do that!”")
+
+  // At five seconds it's halfway down a swing, where its nose dips furthest.
+  tilt = tab.attribute(css(".craft"), "transform")?.cut_text("rotate(").1?.replace(")", "")
+  expect 10.0 < (tilt?.to_float() else 0.0) < 14.0
 }
 
 test "a hub whose errors cancel only rattles" {

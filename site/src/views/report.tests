@@ -17,6 +17,7 @@ fn marks_shown(tab: BrowserTab) -> List<Text> { tab.texts(css(".overall, .score 
 test "the report measures each gap, and finds the heavy side" {
   tab = report_on([216.0, 82.0, 288.0, 144.0])
   expect marks_shown(tab) == ["84 out of 100", "Evenness 80", "Balance 79", "Braces 100"]
+  expect tab.attribute(css(".score:first-child .bar div"), "style")?.contains("80%") == true
   expect tab.texts(css(".gap .size")) == ["82.0°", "62.0°", "72.0°", "72.0°", "72.0°"]
   expect tab.texts(css(".gap.stretched .error")) == ["+10.0°"]
   expect tab.texts(css(".gap.squeezed .error")) == ["−10.0°"]

@@ -41,6 +41,7 @@ test "a stretched petal passes the ring, and a squeezed one falls short of it" {
   expect petal_length(tab, "right.squeezed") == "scale(1.500)"
   expect petal_length(tab, "down.squeezed") == "scale(0.840)"
   expect tab.attribute(css(".petal.right > g"), "transform") == "rotate(90.0)"
+  expect tab.attribute(css(".petal.right .figure"), "x") == "304"
 }
 
 test "a dot lies in its angle's direction, as far out as its error" {
