@@ -6,6 +6,7 @@ import ./angles { Angle, degree, full_turn, half_turn, wrap }
 pub type BladeCount = Int where it == 5 or it == 7 or it == 9
 pub type Opening = Int where 0 <= it <= half_turn
 
+pub const blade_counts: List<BladeCount> = [5, 7, 9]
 pub const braces_per_hub = 2
 
 // A hinge with one arm fixed at `root`. The other swings clockwise from there, by `opening`.

@@ -2,14 +2,12 @@
 import icons { Icon }
 import ../rules/angles { Angle }
 import ../rules/build { Build }
-import ../rules/hub { BladeCount }
+import ../rules/hub { blade_counts }
 import ../workshop
 import ./controls { Nudges, Prompt }
 import ./hangar { Hangar }
 import ./parts { Blade, GhostBlade, Motor }
 import ./turntable { Hint, Turntable }
-
-const blade_counts: List<BladeCount> = [5, 7, 9]
 
 pub view BladeStep(build: Build) {
   <Prompt title="Space {build.blade_count} blades evenly">

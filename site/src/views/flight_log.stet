@@ -4,7 +4,7 @@ import extra/data_table
 import widgets/dialog
 import ../logbook
 import ../rules/directions { direction_of }
-import ../rules/hub { Hub }
+import ../rules/hub { Hub, blade_counts }
 import ../rules/marks
 import ./shapes { rotation }
 
@@ -81,7 +81,7 @@ pub view FlightLog(hubs: [Hub]) {
     </header>
     <dl class="stats">
       <div><dt>"Hubs flown"</dt><dd>{hubs.size.with_commas()}</dd></div>
-      for count in [5, 7, 9] {
+      for count in blade_counts {
         <div><dt>"Best with {count} blades"</dt><dd>{best_mark(@entries, count)}</dd></div>
       }
     </dl>

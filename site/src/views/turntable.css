@@ -7,6 +7,10 @@
 }
 
 .turntable:active { cursor: grabbing }
+
+/* A part can vanish under a finger, as the hint does, so only the table itself is touched. */
+.parts { pointer-events: none }
+
 .table { fill: #1b4a73; stroke: #ffffff38; stroke-width: 2 }
 .groove { fill: none; stroke: #ffffff14; stroke-width: 1.5 }
 .hint { fill: var(--chalk); font: italic 30px var(--font-heading); text-anchor: middle }

@@ -37,7 +37,7 @@ pub view Turntable(label: Str, children: view(), on.hover: Angle?) {
     <circle class="groove" r="314"/>
     <circle class="groove" r="200"/>
     <circle class="groove" r="86"/>
-    children()
+    <g class="parts">children()</g>
   </svg>
 }
 
