@@ -41,4 +41,4 @@ The proofs are about calls that return, and no proof covers what a view draws. P
 
 site/src/rules/ has the rules and their claims, with no vars or views. workshop.stet, pilot.stet and logbook.stet hold the page's state, and site/src/views/ draws it. Each file's tests are next to it.
 
-It uses Stet's look, icons, dialog, shortcuts and data_table. It leaves out tabs, so that the flower stays on the same page as the bench; tooltips, since the petals' figures are always printed; and toasts, since the only notice is the one that storage gives by itself.
+It uses Stet's look, icons, dialog, shortcuts and data_table. It leaves out tabs, so that the flower stays on the same page as the bench; tooltips, since the petals' figures are always printed; gestures, which pans and zooms, where the table needs a bearing from its center; and toasts, since the only notice is the one that storage gives by itself.
