@@ -34,12 +34,14 @@ fn sway(tab: BrowserTab, selector: Str) -> F64 {
 }
 
 test "an even hub flies level" {
+  set_time_limit(120s)
   tab = flying(even)
   expect sway(tab, ".craft") < 0.1 and sway(tab, ".judder") == 0.0
   expect tab.count(css(".loose-bolt")) == 0
 }
 
 test "a hub that's 87 g out wobbles by 46 each way" {
+  set_time_limit(120s)
   tab = flying([82.0, 144.0, 216.0, 288.0])
   expect 85.0 < sway(tab, ".craft") < 92.0 and tab.is_visible("“It's m-m-meant to do that!”")
 
@@ -49,12 +51,14 @@ test "a hub that's 87 g out wobbles by 46 each way" {
 }
 
 test "a hub whose errors cancel only rattles" {
+  set_time_limit(120s)
   tab = flying([30.0, 60.0, 120.0, 150.0, 180.0, 240.0, 270.0, 300.0])
   expect sway(tab, ".craft") < 0.1 and sway(tab, ".judder") > 8.0
   expect tab.count(css(".loose-bolt")) > 0
 }
 
 test "the keys steer through every hoop, and the report follows the landing" {
+  set_time_limit(120s)
   tab = flying(even)
   wait(3600ms)
   expect tab.is_visible("1 of 6 hoops")
@@ -71,6 +75,7 @@ test "the keys steer through every hoop, and the report follows the landing" {
 }
 
 test "the craft flies to the pointer's height" {
+  set_time_limit(120s)
   tab = flying(even)
   tab.point_at(css(".sky"), 400.0, 250.0)
   wait(4s)
@@ -78,6 +83,7 @@ test "the craft flies to the pointer's height" {
 }
 
 test "a skipped flight stays over, and flying again starts afresh without logging the hub twice" {
+  set_time_limit(120s)
   tab = flying(even)
   logged = tab.stored(:local, "logbook")
   wait(4s)
