@@ -20,14 +20,32 @@ pub table Direction | center: Angle | family: Family | label: Str {
   up_left           | 3150          | :diagonal      | "up-left"
 }
 
+// Whether a bearing is in a family, judged by the lines on the screen and not by the table above.
+pub spec fn is_near(bearing: Angle, family: Family) -> Bool {
+  past_upright = bearing % 1800
+  match family {
+    :upright => past_upright < 225 or past_upright >= 1575
+    :level => 675 <= past_upright < 1125
+    :diagonal => 225 <= past_upright < 675 or 1125 <= past_upright < 1575
+  }
+}
+
 // An angle that's halfway between two directions goes to the clockwise one.
 pub fn direction_of(bearing: Angle) -> Direction {
   claim every other: Direction {
     distance(bearing, result.center) <= distance(bearing, other.center)
   }
 
+  claim every family: Family { (result.family == family) == is_near(bearing, family) }
+
   Direction.all[angles.wrap(bearing + half_width) / (2 * half_width)]
 }
 
 expect direction_of(3375) == :up and direction_of(224) == :up and direction_of(225) == :up_right
 expect direction_of(2000) == :down and direction_of(3374) == :up_left
+
+test "each direction is named for the way that it points" {
+  bearings: List<Angle> = [0, 450, 900, 1350, 1800, 2250, 2700, 3150]
+  expect bearings.map(bearing => direction_of(bearing).label).join(" ")
+    == "up up-right right down-right down down-left left up-left"
+}

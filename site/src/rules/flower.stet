@@ -1,5 +1,5 @@
 // Sums up the readings for each petal of the flower, and for each family of petals.
-import ./directions { Direction, Family }
+import ./directions { Direction, Family, is_near }
 import ./readings { Reading }
 
 // With fewer readings than this, any pattern could be luck.
@@ -19,6 +19,10 @@ pub fn petal(all: [Reading], direction: Direction) -> Tally {
 }
 
 pub fn family(all: [Reading], family: Family) -> Tally {
+  claim result.count == all.count(it => is_near(it.bearing, family))
+  claim result.stretched == all.count(it => is_near(it.bearing, family) and it.error > 0)
+  claim result.squeezed == all.count(it => is_near(it.bearing, family) and it.error < 0)
+
   tally(all.filter(it => it.direction().family == family))
 }
 

@@ -75,3 +75,38 @@ test "turning a finished hub leaves the flower as it was" {
   for _ in 0..10 { tab.press("shift+right") }
   expect figures(tab) == before
 }
+
+test "every petal counts toward its own family, under that family's name" {
+  // These hubs' braces face each of the eight directions once. The upright ones are 2° too wide,
+  // the diagonal ones are 4° too narrow, and the level ones are exact.
+  round: List<Text> = [
+    saved_hub(3300, misses: (20, -40)),
+    saved_hub(1500, misses: (20, -40)),
+    saved_hub(600, misses: (0, -40)),
+    saved_hub(2400, misses: (0, -40)),
+  ]
+
+  tab = open_with(round + round + round)
+  tab.click("Braces only")
+  expect figures(tab) == "+2.0° −4.0° 0.0° −4.0° +2.0° −4.0° 0.0° −4.0°"
+  expect tab.texts(css(".findings li div > *")) == [
+    "Angles near upright",
+    "You stretch these",
+    "Typically +2.0°, with 6 too wide and 0 too narrow.",
+    "Angles near a diagonal",
+    "You squeeze these",
+    "Typically −4.0°, with 0 too wide and 12 too narrow.",
+    "Angles near level",
+    "No clear habit",
+    "Typically 0.0°, with 0 too wide and 0 too narrow.",
+  ]
+
+  // Each finding's little flower fills in the petals that it's about, clockwise from the top.
+  filled = [1, 2, 3].map(row => {
+    [1, 2, 3, 4, 5, 6, 7, 8].filter(petal => {
+      tab.count(css(".findings li:nth-child({row}) .member:nth-child({petal})")) == 1
+    })
+  })
+
+  expect filled == [[1, 5], [2, 4, 6, 8], [3, 7]]
+}
