@@ -76,6 +76,22 @@ pub fn Hub.gaps(self) -> List<Int> {
 // The size of an even gap, to the nearest tenth of a degree.
 pub fn Hub.even_gap(self) -> Int { full_turn / @blades.size }
 
+// Seven doesn't go into 360, so a gap is even if it's less than a tenth of a degree from its share.
+pub spec fn is_even(gap: Int, blades: Int) -> Bool { 3600 - blades < gap * blades < 3600 + blades }
+
+// It's positive if the gap is too wide, and negative if it's too narrow.
+pub fn Hub.gap_error(self, gap: Int) -> Int {
+  spec count = @blades.size
+  claim (result == 0) == is_even(gap, count)
+  claim if result > 0 { gap * count > 3600 }
+  claim if result < 0 { gap * count < 3600 }
+
+  // It's less than a tenth of a degree from the exact error.
+  claim is_even(gap - result, count)
+
+  if (gap * @blades.size - full_turn).abs() < @blades.size { 0 } else { gap - @even_gap() }
+}
+
 // Where the blades would be if they were even, and as near as can be to where they are.
 pub fn Hub.even_blades(self) -> List<Angle> {
   count = @blades.size

@@ -5,6 +5,11 @@ expect hub_of([0, 0, 0, 0, 0]).gaps() == [0, 0, 0, 0, 3600]
 expect hub_of([0, 1, 2, 3, 4, 5, 6]).even_gap() == 514
 expect hub_of([0, 620, 1440, 2160, 2880]).even_blades() == [3580, 700, 1420, 2140, 2860]
 
+test "with seven blades, both of the nearest sizes have no error" {
+  hub = hub_of([0, 1, 2, 3, 4, 5, 6])
+  expect [513, 514, 515, 516, 600].map(gap => hub.gap_error(gap)) == [-1, 0, 0, 2, 86]
+}
+
 test "a hub that's turned past the top carries its blades round" {
   hub = hub_of([0, 700, 1450, 2160, 2900], heading: 3000).turned(900)
   expect hub.blades.map(blade => hub.bearing(blade)) == [300, 1000, 1750, 2460, 3200]

@@ -2,7 +2,7 @@
 // can in balance.
 import ./angles { Angle, degree, full_turn }
 import ./balance
-import ./hub { Brace, Hub }
+import ./hub { Brace, Hub, is_even }
 
 pub const perfect = 100
 
@@ -35,9 +35,6 @@ pub proof fn turning_changes_no_mark(hub: Hub, by: Angle) {
   claim marks(hub.turned(by)) == marks(hub)
   claim hub.turned(by).gaps() == hub.gaps()
 }
-
-// Seven doesn't go into 360, so a gap is even if it's less than a tenth of a degree from its share.
-spec fn is_even(gap: Int, blades: Int) -> Bool { 3600 - blades < gap * blades < 3600 + blades }
 
 fn evenness_mark(hub: Hub) -> Mark {
   claim (result == perfect) == (every gap in hub.gaps() { is_even(gap, hub.blades.size) })

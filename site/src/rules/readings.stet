@@ -17,7 +17,7 @@ fn of_gaps(hub: Hub) -> List<Reading> {
   var found = List<Reading>()
   for i, gap in hub.gaps() {
     bearing = wrap(hub.bearing(hub.blades[i]) + gap / 2)
-    found.push(Reading { part: :gap, bearing, error: gap - hub.even_gap() })
+    found.push(Reading { part: :gap, bearing, error: hub.gap_error(gap) })
   }
 
   found

@@ -11,7 +11,7 @@ pub view MeasuredHub(hub: Hub) {
 
   <Turntable label="The finished hub, with its gaps measured">
     for i, gap in hub.gaps() key i {
-      <Gap from={hub.bearing(hub.blades[i])} size={gap} error={gap - hub.even_gap()}/>
+      <Gap from={hub.bearing(hub.blades[i])} size={gap} error={hub.gap_error(gap)}/>
     }
     // The blades are drawn smaller, to leave room for the figures.
     <g transform="scale(0.86)">

@@ -45,6 +45,7 @@ test "seven blades can earn a perfect mark, and their gaps still total 360°" {
   tab = report_on([51.4, 102.9, 154.3, 205.7, 257.1, 308.6])
   expect marks_shown(tab) == ["100 out of 100", "Evenness 100", "Balance 100", "Braces 100"]
   expect tab.is_visible("51.4° + 51.5° + 51.4° + 51.4° + 51.4° + 51.5° + 51.4° = 360.0°")
+  expect tab.texts(css(".gap .error")) == List.filled(7, "0.0°")
 }
 
 test "errors that cancel earn full marks for balance alone" {

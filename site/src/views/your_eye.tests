@@ -110,3 +110,11 @@ test "every petal counts toward its own family, under that family's name" {
 
   expect filled == [[1, 5], [2, 4, 6, 8], [3, 7]]
 }
+
+test "flawless hubs of seven blades show no habit" {
+  // The two gaps of 51.5° both face near level, and they're as even as those of 51.4°.
+  tab = open_with(List.filled(3, saved_hub(0, blades: "0,514,1029,1543,2057,2571,3086")))
+  expect tab.texts(css(".findings strong"))
+    == ["Too early to say", "No clear habit", "No clear habit"]
+  expect tab.count(css(".petal.stretched")) == 0
+}
