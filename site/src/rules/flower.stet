@@ -5,10 +5,20 @@ import ./readings { Reading }
 // With fewer readings than this, any pattern could be luck.
 pub const fewest_for_habit = 6
 
+const most_dots = 200
+
 // `typical` is the median error, so that one wild hub can't bend a petal for good.
 pub data Tally { count: Size, stretched: Size, squeezed: Size, typical: Int? }
 
 pub type Habit = unknown | mixed | squeezes | stretches
+
+// The readings that are drawn one by one. `all` has the oldest first.
+pub fn dots(all: [Reading]) -> [Reading] {
+  claim result.size == min(all.size, 200)
+  claim every age in 1..=result.size { result[result.size - age] == all[all.size - age] }
+
+  all[max(all.size - most_dots, 0)..]
+}
 
 pub fn petal(all: [Reading], direction: Direction) -> Tally {
   claim result.count == all.count(it => it.direction() == direction)

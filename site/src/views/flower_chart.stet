@@ -11,7 +11,6 @@ const radius_per_degree = 11.0
 
 // A larger error is drawn at this size, though its figure is still exact.
 const largest_degrees = 8.0
-const most_dots = 200
 
 fn radius_of(error: Int) -> F64 {
   true_radius + radius_per_degree * in_degrees(error).clamp(-largest_degrees, largest_degrees)
@@ -22,7 +21,7 @@ pub view FlowerChart(all: [Reading]) {
     <circle class="bed" r={true_radius + radius_per_degree * largest_degrees}/>
     for direction in Direction.all { <Petal all={all} direction={direction}/> }
     <circle class="true-ring" r={true_radius}/>
-    for i, reading in all[max(all.size - most_dots, 0)..] key i {
+    for i, reading in flower.dots(all) key i {
       dot = polar(reading.bearing, radius_of(reading.error))
       <circle class="dot" cx={dot.x} cy={dot.y} r="3"/>
     }

@@ -15,6 +15,12 @@ fn petal_length(tab: BrowserTab, name: Str) -> Text? {
   tab.attribute(css(".petal.{name} .length"), "transform")
 }
 
+fn dot_at(tab: BrowserTab, selector: Str) -> (Int, Int) {
+  x = tab.attribute(css(selector), "cx")?.to_float() else panic("it has no cx")
+  y = tab.attribute(css(selector), "cy")?.to_float() else panic("it has no cy")
+  (x.round().to_int_clamped(), y.round().to_int_clamped())
+}
+
 test "the flower is blank until a hub has flown" {
   tab = open_tab("/")
   expect figures(tab) == "? ? ? ? ? ? ? ?"
@@ -49,6 +55,17 @@ test "a dot lies in its angle's direction, as far out as its error" {
   tab = open_with([uneven_hub()])
   expect tab.attribute(css(".true-ring + .dot"), "cx") == "0"
   expect tab.attribute(css(".true-ring + .dot"), "cy") == "-216"
+}
+
+test "the dots are the latest 200 angles, though the petals count them all" {
+  // Of these 210 angles, the 11th is the second hub's fourth gap, which faces down and is 4° too
+  // narrow. The last is a brace that faces left, and is 2° too wide.
+  second = saved_hub(2900, blades: "0,720,1440,2160,2840")
+  latest = saved_hub(290, misses: (0, 20))
+  tab = open_with([saved_hub(0), second] + List.filled(27, saved_hub(0)) + [latest])
+  expect tab.texts(css(".flower .total")) == ["210"] and tab.count(css(".dot")) == 200
+  expect dot_at(tab, ".true-ring + .dot") == (0, 128)
+  expect dot_at(tab, ".dot:nth-last-of-type(2)") == (-194, 0)
 }
 
 test "habits are named once there's enough to go on" {
