@@ -24,6 +24,7 @@ pub fn petal(all: [Reading], direction: Direction) -> Tally {
   claim result.count == all.count(it => it.direction() == direction)
   claim result.stretched == all.count(it => it.direction() == direction and it.error > 0)
   claim result.squeezed == all.count(it => it.direction() == direction and it.error < 0)
+  claim is_median(result.typical, all.filter(it => it.direction() == direction).map(it => it.error))
 
   tally(all.filter(it => it.direction() == direction))
 }
@@ -32,6 +33,11 @@ pub fn family(all: [Reading], family: Family) -> Tally {
   claim result.count == all.count(it => is_near(it.bearing, family))
   claim result.stretched == all.count(it => is_near(it.bearing, family) and it.error > 0)
   claim result.squeezed == all.count(it => is_near(it.bearing, family) and it.error < 0)
+  claim is_median(result.typical, all.filter(it => is_near(it.bearing, family)).map(it => it.error))
+
+  // The figure that's printed under a habit never leans the other way.
+  claim if result.habit() == :stretches { (result.typical else 0) > 0 }
+  claim if result.habit() == :squeezes { (result.typical else 0) < 0 }
 
   tally(all.filter(it => it.direction().family == family))
 }
@@ -45,8 +51,17 @@ fn tally(group: [Reading]) -> Tally {
   }
 }
 
+// No more than half of the errors lie on either side of it.
+spec fn is_median(typical: Int?, errors: [Int]) -> Bool {
+  middle = typical else return errors.is_empty()
+  not errors.is_empty()
+    and 2 * errors.count(error => error < middle) <= errors.size
+    and 2 * errors.count(error => error > middle) <= errors.size
+}
+
 fn median(errors: [Int]) -> Int? {
   claim (result is none) == errors.is_empty()
+  claim is_median(result, errors)
 
   // A petal is long only if something in it was stretched, and short only if something was
   // squeezed.
@@ -65,6 +80,11 @@ pub fn Tally.habit(self) -> Habit {
   // Nobody is told of a habit that most of their angles don't show.
   claim if result == :stretches { 2 * @stretched > @count }
   claim if result == :squeezes { 2 * @squeezed > @count }
+
+  // Six angles are enough to judge by, and are a habit if they all lean one way.
+  claim (result == :unknown) == (@count < 6)
+  claim if @stretched == @count >= 6 { result == :stretches }
+  claim if @squeezed == @count >= 6 and @stretched == 0 { result == :squeezes }
 
   if @count < fewest_for_habit { return :unknown }
   if @is_clear_lead(@stretched) { return :stretches }
