@@ -7,8 +7,10 @@ import ./hub { Brace, Hub }
 const blade_grams = 500.0
 const brace_grams = 200.0
 
+pub type Grams = Int where 0 <= it <= 1_000_000
+
 // What's left of all the pulls. Like the hub's parts, `toward` is measured from its first blade.
-pub data Imbalance { grams: Size, toward: Angle }
+pub data Imbalance { grams: Grams, toward: Angle }
 
 data Pull { up: F64 = 0.0, right: F64 = 0.0 }
 

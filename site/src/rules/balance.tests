@@ -42,4 +42,10 @@ test "the imbalance matches the law of cosines, on the bearings that are drawn" 
   }
 
   expect F64(imbalance(hub).grams).is_near(square.abs().sqrt(), 0.501)
+
+  // All of that weight lies along the arrow.
+  arrow = hub.bearing(imbalance(hub).toward)
+  var along = 0.0
+  for (grams, at) in weights { along += grams * (F64(at - arrow) / 10.0).to_radians().cos() }
+  expect along.is_near(square.abs().sqrt(), 0.01)
 }

@@ -1,8 +1,8 @@
 // The test flight: off the lawn, through a line of hoops, and down again. Lengths are in the
 // picture's units, and heights are above the ground.
 import math { tau }
-import ./angles { full_turn }
-import ./balance
+import ./angles { Angle, full_turn }
+import ./balance { Grams }
 import ./hub { Hub }
 import ./marks
 
@@ -25,30 +25,66 @@ const widest_rattle = 9.0
 pub data Shake { wobble: F64, rattle: F64 }
 
 pub fn shake_of(hub: Hub) -> Shake {
-  grams = F64(balance.imbalance(hub).grams)
-  earned = marks.marks(hub)
-  points_lost = F64(2 * marks.perfect - earned.evenness - earned.braces)
+  // It wobbles just if the hub is out of balance, and by 130 × g / (g + 160) if that's by g grams.
+  spec heavy_by = balance.imbalance(hub).grams
+  claim (result.wobble == 0.0) == (heavy_by == 0)
+  claim (result.wobble * (F64(heavy_by) + 160.0) - 130.0 * F64(heavy_by)).abs() <= 1e-6
+  claim 0.0 <= result.wobble <= 130.0
 
-  // Both level off, so that the worst of hubs still stays in the picture.
+  // Every mistake shakes it, even one that cancels.
+  claim (result.rattle == 0.0)
+    == (marks.marks(hub).evenness == 100 and marks.marks(hub).braces == 100)
+
+  earned = marks.marks(hub)
   Shake {
-    wobble: widest_wobble * grams / (grams + 160.0),
-    rattle: widest_rattle * points_lost / (points_lost + 60.0),
+    wobble: wobble_for(balance.imbalance(hub).grams),
+    rattle: rattle_for(2 * marks.perfect - earned.evenness - earned.braces),
   }
+}
+
+// Both level off, so that the worst of hubs still stays in the picture.
+fn wobble_for(grams: Grams) -> F64 { widest_wobble * F64(grams) / (F64(grams) + 160.0) }
+
+fn rattle_for(points_lost: Size) -> F64 {
+  claim (result == 0.0) == (points_lost == 0)
+
+  widest_rattle * F64(points_lost) / (F64(points_lost) + 60.0)
+}
+
+proof fn wobble_grows(less: Grams, more: Grams) {
+  claim if less < more { wobble_for(less) < wobble_for(more) }
+}
+
+pub proof fn more_imbalance_wobbles_more(one: Hub, other: Hub) {
+  spec (less, more) = (balance.imbalance(one).grams, balance.imbalance(other).grams)
+  claim if less < more { shake_of(one).wobble < shake_of(other).wobble }
+  claim if less == more { shake_of(one).wobble == shake_of(other).wobble }
+
+  wobble_grows(less, more)
+}
+
+pub proof fn turning_changes_no_shake(hub: Hub, by: Angle) {
+  claim identical(shake_of(hub.turned(by)), shake_of(hub))
 }
 
 pub type Outcome = ahead | cleared | missed
 pub data Hoop { distance: F64, height: F64, outcome: Outcome = :ahead }
 
 // `cruise` is the height that the craft would have if it didn't shake. It follows `aim`.
-pub data Flight {
-  shake: Shake,
-  hoops: List<Hoop>,
-  seconds: F64 = 0.0,
-  aim: F64 = lowest + 2.0 * aim_step,
+pub type Flight {
+  pub readonly shake: Shake,
+  pub readonly hoops: List<Hoop>,
+  pub readonly seconds: F64 = 0.0,
+  pub readonly aim: F64 = lowest + 2.0 * aim_step,
   cruise: F64 = 0.0,
 }
+  claim 0.0 <= @shake.wobble <= 130.0
+  // Neither steering nor time changes how much it shakes.
+  claim every method { identical(@shake, old @shake) }
 
 pub fn Flight.new(hub: Hub) -> Flight {
+  claim identical(result.shake, shake_of(hub))
+
   var hoops = List<Hoop>()
   for i, steps_up in [2.0, 3.0, 1.0, 2.0, 4.0, 2.0] {
     hoops.push(Hoop { distance: 520.0 + 420.0 * F64(i), height: lowest + steps_up * aim_step })
@@ -88,7 +124,13 @@ fn eased(seconds: F64) -> F64 {
 }
 
 // The ground holds the craft still, so the wobble comes on as it climbs.
-fn Flight.wobble(self) -> F64 { @shake.wobble * min(@cruise / widest_wobble, 1.0) }
+fn Flight.wobble(self) -> F64 {
+  claim if 130.0 <= @cruise <= highest { result == @shake.wobble }
+  claim if 0.0 <= @cruise <= highest { 0.0 <= result <= @shake.wobble + 1e-9 }
+
+  @shake.wobble * min(@cruise / widest_wobble, 1.0)
+}
+
 fn Flight.swing(self) -> F64 { tau * 1.1 * @seconds }
 
 // How far the rotor has turned. The heavy side comes round once in each turn.

@@ -53,3 +53,24 @@ test "any hub stays above the ground, and lands at the end" (sketch: Sketch) {
   expect last.height() < 3.0 and last.distance().is_near(course_length, 0.01)
   expect last.hoops.all(hoop => hoop.outcome != :ahead)
 }
+
+test "in level flight, any hub swings by its whole wobble each way, and no further" (
+  sketch: Sketch,
+) {
+  hub = sketch.hub()
+  grams = F64(balance.imbalance(hub).grams)
+  wobble = 130.0 * grams / (grams + 160.0)
+
+  // Left alone, the craft has settled at a height of 260 by the fifth second.
+  level = fly(hub, steers: false).filter(flight => 5.0 < flight.seconds < 11.0)
+  expect level.all(flight => (flight.height() - 260.0).abs() <= wobble + 0.01)
+  expect level.any(flight => flight.height() >= 260.0 + 0.99 * wobble - 0.01)
+  expect level.any(flight => flight.height() <= 260.0 - 0.99 * wobble + 0.01)
+}
+
+test "the aim stops at the lowest and highest hoops' heights" {
+  (asked, expected) = each((-500.0, 110.0), (300.0, 300.0), (900.0, 410.0))
+  var flight = Flight(even_hub())
+  flight.steer(asked)
+  expect flight.aim == expected
+}
