@@ -2,7 +2,7 @@
 // can in balance.
 import ./angles { Angle, degree, full_turn }
 import ./balance
-import ./hub { Brace, Hub, is_even }
+import ./hub { BladeCount, Brace, Hub, is_even }
 
 pub const perfect = 100
 
@@ -42,6 +42,17 @@ pub fn marks(hub: Hub) -> Marks {
   balance = max(0, perfect - balance.imbalance(hub).grams / grams_per_point)
   braces = braces_mark(hub.braces)
   Marks { evenness, balance, braces, overall: (2 * evenness + balance + braces) / 4 }
+}
+
+// The highest overall mark among the hubs with this many blades.
+pub fn best(hubs: [Hub], blade_count: BladeCount) -> Mark? {
+  claim (result is none) == (every hub in hubs { hub.blades.size != blade_count })
+  claim if result is some(top) {
+    (any hub in hubs { hub.blades.size == blade_count and marks(hub).overall == top })
+      and every hub in hubs { hub.blades.size != blade_count or marks(hub).overall <= top }
+  }
+
+  hubs.filter(hub => hub.blade_count() == blade_count).map(hub => marks(hub).overall).max()
 }
 
 pub proof fn turning_changes_no_mark(hub: Hub, by: Angle) {

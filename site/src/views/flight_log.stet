@@ -4,7 +4,7 @@ import extra/data_table
 import widgets/dialog
 import ../logbook
 import ../rules/directions { direction_of }
-import ../rules/hub { Hub, blade_counts }
+import ../rules/hub { BladeCount, Hub, blade_counts }
 import ../rules/marks
 import ./shapes { rotation }
 
@@ -43,8 +43,8 @@ fn entry(number: Int, hub: Hub) -> Entry {
   }
 }
 
-fn best_mark(entries: [Entry], blades: Int) -> Text {
-  best = entries.filter(it => it.blades == blades).map(it => it.overall).max() else return "–"
+fn best_mark(hubs: [Hub], blade_count: BladeCount) -> Text {
+  best = marks.best(hubs, blade_count) else return "–"
   "{best}"
 }
 
@@ -82,7 +82,7 @@ pub view FlightLog(hubs: [Hub]) {
     <dl class="stats">
       <div><dt>"Hubs flown"</dt><dd>{hubs.size.with_commas()}</dd></div>
       for count in blade_counts {
-        <div><dt>"Best with {count} blades"</dt><dd>{best_mark(@entries, count)}</dd></div>
+        <div><dt>"Best with {count} blades"</dt><dd>{best_mark(hubs, count)}</dd></div>
       }
     </dl>
     <data_table.Table table={@table} label="Flights">

@@ -24,6 +24,20 @@ test "the logbook lists each flight's marks, newest first, and the best for each
   expect tab.texts(css(".stats dd")) == ["3", "94", "–", "66"]
 }
 
+test "the best mark is the highest, and not the first, the latest or the most even" {
+  // The five-bladed hubs earn 84, 97 and 94, and only the last has an evenness of 100.
+  tab = open_with([
+    saved_hub(0, blades: "0,820,1440,2160,2880"),
+    saved_hub(0, blades: "0,740,1440,2160,2880"),
+    saved_hub(0, blades: "0,514,1029,1543,2057,2571,3086"),
+    saved_hub(0, misses: (100, 0)),
+  ])
+
+  expect tab.texts(css("tbody td:last-child")) == ["94", "100", "97", "84"]
+  expect tab.texts(css(".stats dt, .stats dd")).join(", ")
+    == "Hubs flown, 4, Best with 5 blades, 97, Best with 7 blades, 100, Best with 9 blades, –"
+}
+
 test "flights can be sorted by their mark" {
   tab = three_flights()
   tab.click("Mark")
