@@ -4,6 +4,7 @@ import widgets/shortcuts
 import ./keys
 import ./logbook
 import ./pilot
+import ./rules/build { Build }
 import ./views/blade_step { BladeStep }
 import ./views/brace_step { BraceStep }
 import ./views/flight_log { FlightLog }
@@ -11,6 +12,19 @@ import ./views/flight_step { FlightStep }
 import ./views/report { Report }
 import ./views/your_eye { YourEye }
 import ./workshop
+
+// The logbook is cleared only after a yes.
+claim before logbook.clear() { dialog.confirm returned true }
+
+// Only finishing a hub adds to it, and what's added is the hub that was finished.
+claim never uses logbook.record except [workshop.finish]
+
+claim before logbook.record(hub) {
+  any Build.finish(_) returned finished { finished == hub }
+}
+
+// Nothing else writes to the browser's storage.
+claim never uses Storage.set except [logbook.record, logbook.clear]
 
 view Page() {
   <main on.keydown={keys.press(event)}>

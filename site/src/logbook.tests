@@ -39,6 +39,33 @@ test "a hub is saved once, as it lay on the bench, however it's turned afterward
   expect stored_hubs(tab).map(hub => F64(hub.heading) / 10.0) == [built_at]
 }
 
+test "a long logbook all counts toward the next start, and keeps every hub when one is added" {
+  set_time_limit(120s)
+
+  // The latest hub started down-left, and only the earliest ones show that it's still behind.
+  others: List<Int> = [0, 450, 900, 1350, 1800, 2700, 3150]
+  headings = others + others + List.filled_by(320, i => i % 8 * 450) + [2250]
+  tab = open_with(headings.map(at => saved_hub(at)))
+  expect eighth(tab) == 5
+  (earlier, built_at) = (stored_hubs(tab), heading(tab))
+  build_by_keys(tab)
+  now = stored_hubs(tab)
+  expect now.size == 336 and now[..335] == earlier and F64(now[335].heading) / 10.0 == built_at
+}
+
+test "a hub that's left unfinished isn't logged" {
+  tab = open_tab("/")
+  for _ in 0..4 { tab.press("a") }
+  for button in ["Bolt them down", "Tighten it"] {
+    tab.click(button)
+    tab.press("shift+right")
+  }
+
+  expect tab.is_enabled("Tighten it and fly")
+  tab.reload()
+  expect stored_hubs(tab).is_empty()
+}
+
 test "an untouched hub is dealt again when another tab changes the logbook" {
   tab = open_with([0, 450, 900, 1350, 1800, 2700, 3150].map(at => saved_hub(at)))
   player.save_logbook(tab, [0, 450, 1350, 1800, 2250, 2700, 3150].map(at => saved_hub(at)))

@@ -48,6 +48,8 @@ test "clearing the logbook asks first, and then empties the flower too" {
   tab = three_flights()
   tab.click("Clear the logbook")
   tab.press("escape")
+  tab.click("Clear the logbook")
+  tab.click("Cancel")
   expect tab.count(css(".hub")) == 3 and tab.texts(css(".flower .total")) == ["25"]
   tab.click("Clear the logbook")
   tab.click("Clear it")
