@@ -22,6 +22,13 @@ pub type Build {
   pub readonly braces: List<Brace>,
 }
   claim @loose.size < @blade_count and @braces.size == braces_per_hub
+  // Nothing that the player does can turn the hub from the way that it was dealt, or change what a
+  // brace asks for.
+  claim every method {
+    @heading == old @heading and every i, dealt in old @braces {
+      @braces[i].root == dealt.root and @braces[i].requested == dealt.requested
+    }
+  }
 
 pub fn Build.new(heading: Angle, blade_count: BladeCount, braces: [Brace]) -> Build {
   require braces.size == braces_per_hub
@@ -75,6 +82,8 @@ pub fn Build.overlaps(self, index: Int) -> Bool {
 }
 
 pub fn Build.has_overlap(self) -> Bool {
+  claim result == not are_apart(@loose)
+
   for index in 0..@loose.size {
     if @overlaps(index) { return true }
   }
@@ -103,9 +112,34 @@ pub fn Build.finish(self) -> Hub? {
       and is_permutation(hub.blades[1..], @loose)
   }
 
+  // No two of its blades overlap.
+  claim if result is some(hub) {
+    every gap in hub.gaps() { gap >= 18 * degree }
+  }
+
   claim (result is not none)
     == (@has_blades_ready() and every brace in @braces { brace.opening > folded })
 
   if not @has_blades_ready() or @braces.any(brace => brace.opening <= folded) { return none }
-  Hub(@heading, @loose, @braces)
+  hub = Hub(@heading, @loose, @braces)
+  proof blades_stay_apart(@loose, hub)
+  hub
+}
+
+spec fn are_apart(loose: [Angle]) -> Bool {
+  every blade in loose {
+    distance(blade, 0) >= clearance
+      and loose.count(other => distance(blade, other) < clearance) <= 1
+  }
+}
+
+proof fn blades_stay_apart(loose: [Angle], hub: Hub) {
+  require are_apart(loose) and is_permutation(hub.blades[1..], loose)
+  claim every gap in hub.gaps() { gap >= clearance }
+
+  spec sorted = hub.blades[1..]
+  prove are_apart(sorted)
+  prove every i in 1..sorted.size { distance(sorted[i - 1], sorted[i]) >= clearance }
+  prove every i in 1..hub.blades.size { hub.blades[i] - hub.blades[i - 1] >= clearance }
+  prove hub.blades[hub.blades.size - 1] <= 3600 - clearance
 }

@@ -16,11 +16,40 @@ pub fn next_build(flown: [Hub], blade_count: BladeCount, seed: Int) -> Build {
       <= flown.count(hub => direction_of(hub.heading) == other)
   }
 
+  // The braces face the two directions that have had the fewest braces.
+  claim face_the_least_tested(
+    result.heading,
+    result.braces,
+    readings.of_hubs(flown).filter(it => it.part == :brace),
+  )
+
+  // It starts bare, and each brace can be opened to just what's asked for.
+  claim result.blade_count == blade_count and result.loose.is_empty()
+  claim every brace in result.braces { brace.opening == folded < brace.requested }
+
   var rng = random.new(seed)
   seen = readings.of_hubs(flown)
   heading = choose_heading(flown, seen.filter(it => it.part == :gap), blade_count, edit rng)
   braces = choose_braces(heading, seen.filter(it => it.part == :brace), edit rng)
   Build(heading, blade_count, braces)
+}
+
+// The way that a brace's middle would point on the screen, if it were opened exactly.
+spec fn facing(heading: Angle, brace: Brace) -> Direction {
+  direction_of((heading + brace.root + brace.requested / 2) % 3600)
+}
+
+spec fn times_faced(seen: [Reading], direction: Direction) -> Int {
+  seen.count(reading => reading.direction() == direction)
+}
+
+spec fn face_the_least_tested(heading: Angle, braces: [Brace], seen: [Reading]) -> Bool {
+  (first, second) = (facing(heading, braces[0]), facing(heading, braces[1]))
+  first != second and every other: Direction {
+    other == first
+      or other == second
+      or max(times_faced(seen, first), times_faced(seen, second)) <= times_faced(seen, other)
+  }
 }
 
 // How many hubs were built with their first blade pointing this way.
@@ -55,21 +84,41 @@ fn familiarity(heading: Int, blade_count: BladeCount, counts: [Int]) -> Int {
 
 // The braces face the two directions in which the fewest have been measured.
 fn choose_braces(heading: Angle, seen: [Reading], edit rng: Rng) -> [Brace; 2] {
-  counts = count_by_direction(seen)
-  facings = shuffled_directions(edit rng).sorted_by(direction => counts[Int(direction)])
+  claim face_the_least_tested(heading, result, seen)
+  claim every brace in result { brace.opening == folded < brace.requested }
+
+  facings = least_faced_first(seen, edit rng)
   sharp = choose_sharp_angle(edit rng)
   blunt = 180 * degree - choose_sharp_angle(edit rng)
   [
-    brace_facing(facings[0].center + choose_slant(edit rng) - heading, sharp),
-    brace_facing(facings[1].center + choose_slant(edit rng) - heading, blunt),
+    brace_facing(facings[0], heading, sharp, edit rng),
+    brace_facing(facings[1], heading, blunt, edit rng),
   ]
 }
 
-fn brace_facing(middle: Int, requested: Opening) -> Brace {
+fn least_faced_first(seen: [Reading], edit rng: Rng) -> List<Direction> {
+  claim is_permutation(result, Direction.all)
+  claim result[0] != result[1]
+  claim every other: Direction {
+    other == result[0]
+      or times_faced(seen, result[0]) <= times_faced(seen, result[1]) <= times_faced(seen, other)
+  }
+
+  counts = count_by_direction(seen)
+  shuffled_directions(edit rng).sorted_by(direction => counts[Int(direction)])
+}
+
+fn brace_facing(direction: Direction, heading: Angle, requested: Opening, edit rng: Rng) -> Brace {
+  claim facing(heading, result) == direction
+  claim result.requested == requested and result.opening == folded
+
+  middle = direction.center + choose_slant(edit rng) - heading
   Brace { root: wrap(middle - requested / 2), requested, opening: folded }
 }
 
 fn choose_sharp_angle(edit rng: Rng) -> Opening {
+  claim 20 * degree <= result <= 80 * degree
+
   sharp_degrees[rng.below(sharp_degrees.size)] * degree
 }
 
@@ -89,5 +138,7 @@ fn shuffled_directions(edit rng: Rng) -> List<Direction> {
 }
 
 fn count_by_direction(seen: [Reading]) -> List<Int> {
+  claim every direction: Direction { result[Int(direction)] == times_faced(seen, direction) }
+
   Direction.all.map(direction => Int(seen.count(reading => reading.direction() == direction)))
 }
