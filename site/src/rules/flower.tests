@@ -15,6 +15,10 @@ expect habit_of(5, 0) == :unknown and habit_of(6, 0) == :stretches and habit_of(
 expect habit_of(4, 12) == :squeezes and habit_of(5, 11) == :mixed
 expect habit_of(0, 6, exact: 20) == :mixed
 
+// Two standard deviations of a hundred tosses are ten heads more than half.
+expect habit_of(60, 40) == :stretches and habit_of(59, 41) == :mixed
+expect habit_of(40, 60) == :squeezes and habit_of(41, 59) == :mixed
+
 test "a petal has its own direction's readings, and a family has those of all its petals" {
   all = readings_at(3500, [-20, 0, -900]) + readings_at(1800, [50]) + readings_at(400, [30])
   expect petal(all, :up) == Tally { count: 3, stretched: 0, squeezed: 2, typical: -20 }

@@ -5,6 +5,14 @@ expect hub_of([0, 0, 0, 0, 0]).gaps() == [0, 0, 0, 0, 3600]
 expect hub_of([0, 1, 2, 3, 4, 5, 6]).even_gap() == 514
 expect hub_of([0, 620, 1440, 2160, 2880]).even_blades() == [3580, 700, 1420, 2140, 2860]
 
+test "the dashed lines are even by the marks' own measure" (sketch: Sketch) {
+  lines = sketch.hub().even_blades()
+  for i, line in lines {
+    gap = wrap(lines[(i + 1) % lines.size] - line)
+    expect (gap * lines.size - 3600).abs() < lines.size
+  }
+}
+
 test "with seven blades, both of the nearest sizes have no error" {
   hub = hub_of([0, 1, 2, 3, 4, 5, 6])
   expect [513, 514, 515, 516, 600].map(gap => hub.gap_error(gap)) == [-1, 0, 0, 2, 86]

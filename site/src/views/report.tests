@@ -14,6 +14,11 @@ fn report_on(offsets: [F64], misses: (F64, F64) = (0.0, 0.0)) -> BrowserTab {
 
 fn marks_shown(tab: BrowserTab) -> List<Text> { tab.texts(css(".overall, .score h3")) }
 
+test "only a perfect mark gets the highest praise" {
+  expect verdict(100) == "Who needs a protractor?"
+  for mark in 0..100 { expect verdict(mark) != verdict(100) }
+}
+
 test "the report measures each gap, and finds the heavy side" {
   tab = report_on([216.0, 82.0, 288.0, 144.0])
   expect marks_shown(tab) == ["84 out of 100", "Evenness 80", "Balance 79", "Braces 100"]
@@ -22,6 +27,7 @@ test "the report measures each gap, and finds the heavy side" {
   expect tab.texts(css(".gap.stretched .error")) == ["+10.0°"]
   expect tab.texts(css(".gap.squeezed .error")) == ["−10.0°"]
   expect tab.is_visible("82.0° + 62.0° + 72.0° + 72.0° + 72.0° = 360.0°")
+  expect tab.is_visible("The dashed lines are even, at 72.0° apart. This mark counts double.")
   expect tab.is_visible("87 g heavy on the arrow's side.")
   expect offset(tab, ".heavy-side") == 167.0
 }
@@ -46,6 +52,7 @@ test "seven blades can earn a perfect mark, and their gaps still total 360°" {
   expect marks_shown(tab) == ["100 out of 100", "Evenness 100", "Balance 100", "Braces 100"]
   expect tab.is_visible("51.4° + 51.5° + 51.4° + 51.4° + 51.4° + 51.5° + 51.4° = 360.0°")
   expect tab.texts(css(".gap .error")) == List.filled(7, "0.0°")
+  expect tab.is_visible("No side is heavier.")
 }
 
 test "errors that cancel earn full marks for balance alone" {
@@ -53,6 +60,7 @@ test "errors that cancel earn full marks for balance alone" {
   expect marks_shown(tab) == ["66 out of 100", "Evenness 33", "Balance 100", "Braces 100"]
   expect tab.is_visible("No side is heavier. Your errors canceled, but evenness still counts them.")
   expect tab.count(css(".heavy-side")) == 0
+  expect tab.texts(css(".prompt h2")) == ["A flying spin dryer"]
 }
 
 test "each brace's miss is reported, and unbalances an even hub" {

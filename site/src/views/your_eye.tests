@@ -33,6 +33,9 @@ test "each petal shows the angles that faced its way, clockwise from the top" {
   tab = open_with([uneven_hub()])
   expect figures(tab) == "+4.0° ? −2.0° −3.0° −10.0° 0.0° +1.0° ?"
   expect tab.name_of(css(".petal.up")) == "Facing up: +4.0°, from 2 angles"
+  expect tab.texts(css(".petal .count")).join(", ")
+    == "2 angles, 0 angles, 1 angle, 1 angle, 1 angle, 1 angle, 1 angle, 0 angles"
+  expect tab.texts(css(".petal.untested .figure")) == ["?", "?"]
   tab.click("Blades only")
   expect figures(tab) == "+4.0° ? −2.0° −3.0° ? 0.0° +1.0° ?"
   tab.click("Braces only")
@@ -48,6 +51,7 @@ test "a stretched petal passes the ring, and a squeezed one falls short of it" {
   expect petal_length(tab, "down.squeezed") == "scale(0.840)"
   expect tab.attribute(css(".petal.right > g"), "transform") == "rotate(90.0)"
   expect tab.attribute(css(".petal.right .figure"), "x") == "304"
+  expect tab.attribute(css(".petal.up .figure"), "y") == "-304"
 }
 
 test "a dot lies in its angle's direction, as far out as its error" {
@@ -118,6 +122,9 @@ test "every petal counts toward its own family, under that family's name" {
     "Typically 0.0°, with 0 too wide and 0 too narrow.",
   ]
 
+  expect tab.texts(css("li.stretches h3")) == ["Angles near upright"]
+  expect tab.texts(css("li.squeezes h3")) == ["Angles near a diagonal"]
+
   // Each finding's little flower fills in the petals that it's about, clockwise from the top.
   filled = [1, 2, 3].map(row => {
     [1, 2, 3, 4, 5, 6, 7, 8].filter(petal => {
@@ -126,6 +133,7 @@ test "every petal counts toward its own family, under that family's name" {
   })
 
   expect filled == [[1, 5], [2, 4, 6, 8], [3, 7]]
+  expect tab.attribute(css("li.stretches path:first-child"), "d") == wedge(-170, 340, 23.0)
 }
 
 test "flawless hubs of seven blades show no habit" {
