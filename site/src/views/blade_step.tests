@@ -31,7 +31,7 @@ test "a ghost shows where a press would add a blade, and nowhere else" {
   place_blades(tab, [70.0])
   expect tab.count(css(".ghost-blade")) == 0
   point(tab, heading(tab) + 200.0)
-  expect tab.count(css(".ghost-blade")) == 1
+  expect tab.count(css(".ghost-blade")) == 1 and player.offset(tab, ".ghost-blade") == 200.0
   point(tab, 0.0, radius: 5.0)
   tab.pointer_down()
   tab.pointer_up()
@@ -43,6 +43,13 @@ test "trying to drag the red blade moves nothing" {
   first = heading(tab)
   drag(tab, first + 3.0, first + 50.0)
   expect blade_count(tab) == 1 and heading(tab) == first
+}
+
+test "a right click adds no blade" {
+  tab = open_tab("/")
+  point(tab, heading(tab) + 100.0)
+  tab.right_click(css(".turntable"))
+  expect blade_count(tab) == 1
 }
 
 test "overlapping blades are pointed out" {

@@ -19,6 +19,18 @@ test "a brace can't be tightened until it's been opened" {
   expect brace_opening(tab) == 5.0 and requested(tab) > 90.0
 }
 
+test "going back from the second brace finds the first as it was left" {
+  tab = at_first_brace()
+  sharp = requested(tab)
+  open_brace(tab, 47.5)
+  tab.click("Tighten it")
+  open_brace(tab, 130.0)
+  tab.click("Back")
+  expect requested(tab) == sharp and brace_opening(tab) == 47.5
+  tab.click("Tighten it")
+  expect brace_opening(tab) == 130.0
+}
+
 test "the brace is judged at the bearing where the logbook and the report then have it" {
   tab = at_first_brace()
   root = bearing(tab, ".strip.fixed")

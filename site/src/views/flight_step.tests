@@ -1,4 +1,4 @@
-import test_tabs { BrowserTab, css, open_tab, wait }
+import test_tabs { BrowserTab, css, open_blank_tab, open_tab, wait }
 import ../player { build_hub }
 
 with test_tabs
@@ -50,6 +50,19 @@ test "a hub that's 87 g out wobbles by 46 each way" {
   expect 10.0 < (tilt?.to_float() else 0.0) < 14.0
 }
 
+test "the rotor that spins is the one that was built" {
+  set_time_limit(120s)
+  tab = flying([40.0, 144.0, 216.0, 288.0])
+  blades = [1, 2, 3, 4, 5].map(n => player.bearing(tab, ".craft .blade:nth-child({n})"))
+  expect blades == [0.0, 40.0, 144.0, 216.0, 288.0] and tab.is_visible("“Hold on to the duck!”")
+
+  // It turns 1.1 times a second.
+  wait(1s)
+  before = player.bearing(tab, ".craft .rotor")
+  wait(1s)
+  expect (player.bearing(tab, ".craft .rotor") - before).is_near(396.0, 1.0)
+}
+
 test "a hub whose errors cancel only rattles" {
   set_time_limit(120s)
   tab = flying([30.0, 60.0, 120.0, 150.0, 180.0, 240.0, 270.0, 300.0])
@@ -80,6 +93,30 @@ test "the craft flies to the pointer's height" {
   tab.point_at(css(".sky"), 400.0, 250.0)
   wait(4s)
   expect y_of(tab, ".craft").is_near(250.0, 2.0) and tab.count(css(".tally .missed")) == 1
+}
+
+test "a tap steers too" {
+  set_time_limit(120s)
+  tab = open_blank_tab()
+  tab.add_touch_screen()
+  tab.visit("/")
+  tab.set_frame_rate(10)
+  build_hub(tab, even)
+  tab.finger_down(css(".sky"), 400.0, 250.0)
+  tab.finger_up()
+  wait(4s)
+  expect y_of(tab, ".craft").is_near(250.0, 2.0)
+}
+
+test "a flight waits while its tab is hidden" {
+  set_time_limit(120s)
+  tab = flying(even)
+  wait(1s)
+  tab.hide()
+  wait(1m)
+  tab.show()
+  wait(1s)
+  expect tab.is_visible("0 of 6 hoops")
 }
 
 test "a skipped flight stays over, and flying again starts afresh without logging the hub twice" {
