@@ -1,4 +1,4 @@
-import test_tabs { BrowserTab, open_tab }
+import test_tabs { BrowserTab, css, open_tab }
 import ./player { build_by_keys, heading, open_with, saved_hub }
 
 with test_tabs
@@ -25,8 +25,25 @@ test "eight hubs start in eight directions, even with reloads between them" {
 
 test "a visit starts in the least tested direction, with as many blades as last time" {
   seven = "0,514,1029,1543,2057,2571,3086"
-  tab = open_with([0, 450, 900, 1350, 1800, 2700, 3150].map(at => saved_hub(at, blades: seven)))
+  earlier = [0, 450, 900, 1350, 1800, 2700].map(at => saved_hub(at))
+  tab = open_with(earlier + [saved_hub(3150, blades: seven)])
   expect eighth(tab) == 5 and tab.is_visible("6 blades to go.")
+}
+
+test "the same logbook doesn't always deal the same hub" {
+  tab = open_tab("/")
+  first = heading(tab)
+  tab.reload()
+  expect heading(tab) != first
+}
+
+test "a hub that there was no room to save still counts toward the next start" {
+  tab = open_with([0, 450, 900, 1350, 1800, 2700].map(at => saved_hub(at)))
+  tab.set_storage_full(true)
+  first = eighth(tab)
+  build_by_keys(tab)
+  tab.click("Build another hub")
+  expect [first, eighth(tab)].sorted() == [5, 7] and tab.count(css(".hub")) == 7
 }
 
 test "a hub is saved once, as it lay on the bench, however it's turned afterward" {

@@ -1,4 +1,4 @@
-import ./samples { hub_of }
+import ./samples { Sketch, hub_of }
 
 const even_five: List<Angle> = [0, 720, 1440, 2160, 2880]
 
@@ -30,6 +30,47 @@ test "a tie goes to the start whose gaps fill in the flower" (seed: Int) {
   second = built_exactly(next_build([first], 5, seed))
   gaps = readings.of_hubs([first, second]).filter(it => it.part == :gap)
   expect count_by_direction(gaps).count(it => it == 0) <= 1
+}
+
+// How many gaps have been measured in the petals that an even hub's gaps would face.
+fn gaps_measured(flown: [Hub], heading: Angle, count: BladeCount) -> Int {
+  var total = 0
+  for gap in 0..count {
+    petal = direction_of(wrap(heading + (gap * 3600 + 1800) / count))
+    total += readings.of_hubs(flown).count(it => it.part == :gap and it.direction() == petal)
+  }
+
+  total
+}
+
+type History = List<Sketch> where it.size <= 10
+
+test "no start that's as little tested would put its gaps in emptier petals" (
+  history: History,
+  count: BladeCount,
+  seed: Int,
+) {
+  flown = history.map(sketch => sketch.hub())
+  chosen = next_build(flown, count, seed).heading
+  fewest = gaps_measured(flown, chosen, count)
+  for eighths in 0..8 {
+    other = wrap(chosen + 450 * eighths)
+    if starts(flown, direction_of(other)) == starts(flown, direction_of(chosen)) {
+      expect fewest <= gaps_measured(flown, other, count)
+    }
+  }
+}
+
+test "starts and braces lean to both sides of their directions" {
+  builds = List.filled_by(100, seed => next_build([], 5, seed))
+  middles = builds.flat_map(build => {
+    build.braces.map(brace => build.bearing(wrap(brace.root + brace.requested / 2)))
+  })
+
+  for bearings in [builds.map(build => build.heading), middles] {
+    leans = bearings.map(bearing => (bearing + 225) % 450 - 225)
+    expect leans.any(lean => lean < -150) and leans.any(lean => lean > 150)
+  }
 }
 
 test "a new hub has one blade, and folded braces that ask for a sharp and a blunt angle" (
