@@ -25,6 +25,8 @@ const widest_rattle = 9.0
 pub data Shake { wobble: F64, rattle: F64 }
 
 pub fn shake_of(hub: Hub) -> Shake {
+  claim never panics
+
   // It wobbles just if the hub is out of balance, and by 130 × g / (g + 160) if that's by g grams.
   spec heavy_by = balance.imbalance(hub).grams
   claim (result.wobble == 0.0) == (heavy_by == 0)

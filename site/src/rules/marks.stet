@@ -2,7 +2,7 @@
 // can in balance.
 import ./angles { Angle, degree, full_turn }
 import ./balance
-import ./hub { BladeCount, Brace, Hub, is_even }
+import ./hub { BladeCount, Brace, Hub, braces_per_hub, is_even }
 
 pub const perfect = 100
 
@@ -15,6 +15,9 @@ pub type Mark = Int where 0 <= it <= perfect
 pub data Marks { evenness: Mark, balance: Mark, braces: Mark, overall: Mark }
 
 pub fn marks(hub: Hub) -> Marks {
+  // Every hub can be marked, even an odd one that's read from storage.
+  claim never panics
+
   // A perfect mark needs every gap even and every brace exact, however well the hub balances.
   claim if result.overall == perfect {
     (every gap in hub.gaps() { is_even(gap, hub.blades.size) })
@@ -102,7 +105,7 @@ fn evenness_mark(hub: Hub) -> Mark {
 }
 
 fn braces_mark(braces: [Brace]) -> Mark {
-  require not braces.is_empty()
+  require braces.size == braces_per_hub
   claim (result == perfect) == (every brace in braces { brace.opening == brace.requested })
 
   mark_for(braces.map(brace => brace.error().abs()), points_per_brace_degree)
@@ -112,6 +115,8 @@ fn braces_mark(braces: [Brace]) -> Mark {
 fn mark_for(misses: [Int], points_per_degree: Int) -> Mark {
   require not misses.is_empty() and points_per_degree > 0
   require every miss in misses { miss >= 0 }
+  proved require misses.size <= 9 and points_per_degree <= perfect
+  proved require every miss in misses { miss <= full_turn }
   claim (result == perfect) == (every miss in misses { miss == 0 })
   claim is_mark_for(result, points_per_degree * misses.sum(), misses.size)
 
