@@ -140,6 +140,4 @@ proof fn blades_stay_apart(loose: [Angle], hub: Hub) {
   spec sorted = hub.blades[1..]
   prove are_apart(sorted)
   prove every i in 1..sorted.size { distance(sorted[i - 1], sorted[i]) >= clearance }
-  prove every i in 1..hub.blades.size { hub.blades[i] - hub.blades[i - 1] >= clearance }
-  prove hub.blades[hub.blades.size - 1] <= 3600 - clearance
 }

@@ -80,7 +80,7 @@ pub proof fn larger_misses_never_earn_more(near: Hub, far: Hub) {
 
   claim marks(far).evenness <= marks(near).evenness
 
-  prove total_miss(near.gaps()) <= total_miss(far.gaps()) by { cases count }
+  prove total_miss(near.gaps()) <= total_miss(far.gaps())
 }
 
 // How far all the gaps are from an equal share, each in whole tenths of a degree.
