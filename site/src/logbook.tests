@@ -99,8 +99,10 @@ test "two tabs build at once, and neither loses its work" {
   expect stored_hubs(first).size == 2
 }
 
-test "a damaged logbook doesn't stop the game" {
+test "a damaged logbook doesn't stop the game, and a copy of it is kept" {
   tab = open_with([saved_hub(0, blades: "0,2000,100")])
+  damaged = tab.stored(:local, "logbook")
   build_by_keys(tab)
   expect stored_hubs(tab).size == 1
+  expect damaged is not none and tab.stored(:local, "logbook.unread") == damaged
 }

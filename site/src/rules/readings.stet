@@ -1,5 +1,5 @@
 // Each gap and each brace is one reading of the player's eye.
-import ./angles { Angle, wrap }
+import ./angles { Angle, distance, wrap }
 import ./directions { Direction, direction_of }
 import ./hub { Brace, Hub, is_even }
 import ./marks
@@ -10,7 +10,14 @@ pub type Part = gap | brace
 // `error` is positive if the angle was stretched, and negative if it was squeezed.
 pub data Reading { part: Part, bearing: Angle, error: Int }
 
-pub fn Reading.direction(self) -> Direction { direction_of(@bearing) }
+pub fn Reading.direction(self) -> Direction {
+  // The claims on petals and braces rest on this one.
+  claim every other: Direction {
+    distance(@bearing, result.center) <= distance(@bearing, other.center)
+  }
+
+  direction_of(@bearing)
+}
 
 pub fn of_hubs(hubs: [Hub]) -> List<Reading> {
   claim result.size == hubs.sum(hub => hub.blades.size + hub.braces.size)
