@@ -43,6 +43,9 @@ pub fn family(all: [Reading], family: Family) -> Tally {
 }
 
 fn tally(group: [Reading]) -> Tally {
+  claim if 2 * result.stretched > result.count { (result.typical else 0) > 0 }
+  claim if 2 * result.squeezed > result.count { (result.typical else 0) < 0 }
+
   Tally {
     count: group.size,
     stretched: group.count(it => it.error > 0),
