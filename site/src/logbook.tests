@@ -106,3 +106,18 @@ test "a damaged logbook doesn't stop the game, and a copy of it is kept" {
   expect stored_hubs(tab).size == 1
   expect damaged is not none and tab.stored(:local, "logbook.unread") == damaged
 }
+
+fn hubs_flown(tab: BrowserTab) -> Text { tab.texts(css(".stats dd")).first() else "0" }
+
+test "a flight that had to wait for room outlasts another tab's flight" {
+  (first, second) = (open_tab("/"), open_tab("/"))
+  first.set_storage_full(true)
+  build_by_keys(first)
+  first.set_storage_full(false)
+  build_by_keys(second)
+  expect hubs_flown(first) == "2"
+  first.click("Build another hub")
+  build_by_keys(first)
+  second.reload()
+  expect hubs_flown(second) == "3"
+}
