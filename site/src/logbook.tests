@@ -121,3 +121,52 @@ test "a flight that had to wait for room outlasts another tab's flight" {
   second.reload()
   expect hubs_flown(second) == "3"
 }
+
+// The way that each listed hub started, from the first flight to the latest.
+fn listed(tab: BrowserTab) -> List<F64> {
+  rows = List.filled_by(tab.count(css(".hub")), i => i + 1).reversed()
+  rows.map(row => player.bearing(tab, "tbody tr:nth-child({row}) path.first"))
+}
+
+type Window = left | right
+type Deed = fly | fly_with_no_room | reload | clear
+
+// The left tab's `repeated` comes before and after each deed of each tab.
+fn deeds_around(repeated: Deed) -> List<(Window, Deed)> {
+  var deeds: List<(Window, Deed)> = [(:left, repeated)]
+  for window in Window.all {
+    for deed in Deed.all { deeds.extend([(window, deed), (:left, repeated)]) }
+  }
+
+  deeds
+}
+
+test "whatever two tabs do, each lists every flight that's saved, and its own that aren't yet" {
+  set_time_limit(120s)
+  deeds = deeds_around(Deed.all[each(0..4)])
+  tabs = [open_tab("/"), open_tab("/")]
+  var kept = List<F64>(), waiting: List<List<F64>> = [[], []]
+  for (window, deed) in deeds {
+    (tab, own) = (tabs[Int(window)], Int(window))
+    tab.set_storage_full(deed == :fly_with_no_room)
+    match deed {
+      :fly | :fly_with_no_room => {
+        waiting[own].push(heading(tab))
+        build_by_keys(tab)
+        tab.click("Build another hub")
+        if deed == :fly { kept.append(replace(edit waiting[own], [])) }
+      }
+      :reload => if waiting[own].is_empty() { tab.reload() }
+      :clear => if tab.is_visible("Clear the logbook") {
+        tab.click("Clear the logbook")
+        tab.click("Clear it")
+        (kept, waiting[own]) = ([], [])
+      }
+    }
+
+    for i, other in tabs {
+      (shown, flown) = (listed(other), kept + waiting[i])
+      expect shown.size == flown.size and flown.all(start => shown.has(start))
+    }
+  }
+}
