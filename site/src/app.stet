@@ -23,21 +23,23 @@ claim before logbook.record(hub) {
   any Build.finish(_) returned finished { finished == hub }
 }
 
-// Nothing else writes to the browser's storage.
-claim never uses Storage.set except [logbook.record, logbook.clear]
+// Only clearing it writes over text that's in the browser's storage. Flights are files, which
+// `storage.records` saves by itself, so package.stet keeps those to logbook.stet.
+claim never uses Storage.set except [logbook.clear, Storage.set_file]
 
 view Page() {
   <main on.keydown={keys.press(event)}>
     <Masthead/>
     <section class="sheet workshop" aria-label="Workshop">
       match workshop.step {
+        :waiting => {}
         :blades => <BladeStep build={workshop.build}/>
         :brace(index) => <BraceStep key={index} build={workshop.build} index={index}/>
         :flying(hub) => if pilot.flight is some(flight) { <FlightStep hub={hub} flight={flight}/> }
         :report(hub) => <Report hub={hub}/>
       }
     </section>
-    <YourEye hubs={logbook.hubs}/>
+    if workshop.step != :waiting { <YourEye hubs={logbook.hubs}/> }
     if not logbook.hubs.is_empty() { <FlightLog hubs={logbook.hubs}/> }
     <dialog.ConfirmDialog/>
   </main>

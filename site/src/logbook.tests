@@ -1,4 +1,4 @@
-import test_tabs { BrowserTab, css, open_tab }
+import test_tabs { BrowserTab, css, open_blank_tab, open_tab }
 import ./player { build_by_keys, heading, open_with, saved_hub }
 
 with test_tabs
@@ -6,8 +6,20 @@ with test_tabs
 // Which eighth of the circle the first blade points into, counting clockwise from straight up.
 fn eighth(tab: BrowserTab) -> Int { ((heading(tab) + 22.5) / 45.0).floor().to_int_clamped() % 8 }
 
-fn stored_hubs(tab: BrowserTab) -> List<Hub> {
-  json.decode<Logbook>(tab.stored(:local, "logbook") else "\{}").hubs
+fn hubs_flown(tab: BrowserTab) -> Text { tab.texts(css(".stats dd")).first() else "0" }
+
+// The way that each listed hub started, from the first flight to the latest.
+fn listed(tab: BrowserTab) -> List<F64> {
+  rows = List.filled_by(tab.count(css(".hub")), i => i + 1).reversed()
+  rows.map(row => player.bearing(tab, "tbody tr:nth-child({row}) path.first"))
+}
+
+// Opens the page in a browser where an earlier version of it saved these hubs.
+fn open_with_old_list(hubs: [Text]) -> BrowserTab {
+  tab = open_blank_tab()
+  tab.store(:local, "logbook", `{"hubs":[` + hubs.join(",") + `]}`)
+  tab.visit("/")
+  tab
 }
 
 test "eight hubs start in eight directions, even with reloads between them" {
@@ -53,7 +65,8 @@ test "a hub is saved once, as it lay on the bench, however it's turned afterward
   tab.press("shift+right")
   expect heading(tab) != built_at
   tab.click("Build another hub")
-  expect stored_hubs(tab).map(hub => F64(hub.heading) / 10.0) == [built_at]
+  tab.reload()
+  expect listed(tab) == [built_at]
 }
 
 test "a long logbook all counts toward the next start, and keeps every hub when one is added" {
@@ -64,10 +77,13 @@ test "a long logbook all counts toward the next start, and keeps every hub when 
   headings = others + others + List.filled_by(320, i => i % 8 * 450) + [2250]
   tab = open_with(headings.map(at => saved_hub(at)))
   expect eighth(tab) == 5
-  (earlier, built_at) = (stored_hubs(tab), heading(tab))
+  (earlier, built_at) = (List.filled_by(335, i => tab.stored_file("flights/{i}")), heading(tab))
   build_by_keys(tab)
-  now = stored_hubs(tab)
-  expect now.size == 336 and now[..335] == earlier and F64(now[335].heading) / 10.0 == built_at
+  tab.reload()
+  expect hubs_flown(tab) == "336" and listed(tab).last() == built_at
+  for i, file in earlier {
+    expect file is not none and tab.stored_file("flights/{i}") == file
+  }
 }
 
 test "a hub that's left unfinished isn't logged" {
@@ -80,12 +96,12 @@ test "a hub that's left unfinished isn't logged" {
 
   expect tab.is_enabled("Tighten it and fly")
   tab.reload()
-  expect stored_hubs(tab).is_empty()
+  expect listed(tab).is_empty()
 }
 
 test "an untouched hub is dealt again when another tab changes the logbook" {
   tab = open_with([0, 450, 900, 1350, 1800, 2700, 3150].map(at => saved_hub(at)))
-  player.save_logbook(tab, [0, 450, 1350, 1800, 2250, 2700, 3150].map(at => saved_hub(at)))
+  player.save_flights(tab, [0, 450, 1350, 1800, 2250, 2700, 3150].map(at => saved_hub(at)))
   expect eighth(tab) == 2
 }
 
@@ -96,18 +112,45 @@ test "two tabs build at once, and neither loses its work" {
   build_by_keys(first)
   expect heading(second) == begun_at and player.blade_count(second) == 2
   build_by_keys(second)
-  expect stored_hubs(first).size == 2
+  first.reload()
+  expect listed(first).size == 2
 }
 
-test "a damaged logbook doesn't stop the game, and a copy of it is kept" {
-  tab = open_with([saved_hub(0, blades: "0,2000,100")])
+test "a damaged logbook doesn't stop the game, and is left as it was" {
+  tab = open_with_old_list([saved_hub(0, blades: "0,2000,100")])
   damaged = tab.stored(:local, "logbook")
   build_by_keys(tab)
-  expect stored_hubs(tab).size == 1
-  expect damaged is not none and tab.stored(:local, "logbook.unread") == damaged
+  tab.reload()
+  expect listed(tab).size == 1
+  expect damaged is not none and tab.stored(:local, "logbook") == damaged
 }
 
-fn hubs_flown(tab: BrowserTab) -> Text { tab.texts(css(".stats dd")).first() else "0" }
+test "flights that an earlier version saved still count, come first, and can be cleared" {
+  tab = open_with_old_list([0, 450, 900, 1350, 1800, 2700, 3150].map(at => saved_hub(at)))
+  built_at = heading(tab)
+  expect eighth(tab) == 5
+  build_by_keys(tab)
+  tab.reload()
+  expect listed(tab) == [0.0, 45.0, 90.0, 135.0, 180.0, 270.0, 315.0, built_at]
+  tab.click("Clear the logbook")
+  tab.click("Clear it")
+  tab.reload()
+  expect listed(tab).is_empty()
+}
+
+test "flights are listed in the order that they flew, whichever tab flew them" {
+  set_time_limit(120s)
+  tabs = [open_tab("/"), open_tab("/")]
+  var starts = List<F64>()
+  for round in 0..6 {
+    tab = tabs[round % 2]
+    starts.push(heading(tab))
+    build_by_keys(tab)
+    tab.reload()
+  }
+
+  expect listed(tabs[0]) == starts and listed(tabs[1]) == starts
+}
 
 test "a flight that had to wait for room outlasts another tab's flight" {
   (first, second) = (open_tab("/"), open_tab("/"))
@@ -120,12 +163,6 @@ test "a flight that had to wait for room outlasts another tab's flight" {
   build_by_keys(first)
   second.reload()
   expect hubs_flown(second) == "3"
-}
-
-// The way that each listed hub started, from the first flight to the latest.
-fn listed(tab: BrowserTab) -> List<F64> {
-  rows = List.filled_by(tab.count(css(".hub")), i => i + 1).reversed()
-  rows.map(row => player.bearing(tab, "tbody tr:nth-child({row}) path.first"))
 }
 
 type Window = left | right

@@ -1,6 +1,6 @@
 // A player for the page's tests, who sees only what's drawn. Angles here are in degrees.
 import json
-import test_tabs { BrowserTab, css, open_blank_tab }
+import test_tabs { BrowserTab, css, open_tab }
 
 // The bearing of a part, from its transform, which is "rotate(DEGREES)".
 pub fn bearing(tab: BrowserTab, selector: Str) -> F64 {
@@ -79,14 +79,17 @@ pub fn saved_hub(
   `{"heading":` + "{heading},\"blades\":[{blades}],\"braces\":[{sharp},{blunt}]" + `}`
 }
 
-pub fn save_logbook(tab: BrowserTab, hubs: [Text]) {
-  tab.store(:local, "logbook", `{"hubs":[` + hubs.join(",") + `]}`)
+// Saves these as the first flights, as another tab would.
+pub fn save_flights(tab: BrowserTab, hubs: [Text]) {
+  for i, hub in hubs {
+    tab.store_file("flights/{i}", `{"number":` + "{i + 1},\"hub\":{hub}" + `}`)
+  }
 }
 
 pub fn open_with(hubs: [Text]) -> BrowserTab {
-  tab = open_blank_tab()
-  save_logbook(tab, hubs)
-  tab.visit("/")
+  tab = open_tab("/")
+  save_flights(tab, hubs)
+  tab.reload()
   tab
 }
 

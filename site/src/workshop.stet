@@ -14,9 +14,10 @@ const spacing_of_added_blades = 23 * degree
 // `slip` is how far the part was from the pointer when it was picked up, so that it doesn't jump.
 data Grip { pointer: Int, slip: Int }
 
-pub type Step = blades | brace(BraceIndex) | flying(Hub) | report(Hub)
+// The bench is `waiting` until the logbook has been read, since the deal depends on that.
+pub type Step = waiting | blades | brace(BraceIndex) | flying(Hub) | report(Hub)
 
-pub var step = Step.blades
+pub var step = Step.waiting
 pub var build = deal(usual_blade_count())
 
 // This is an index into the build's loose blades.
@@ -27,7 +28,7 @@ var grip: Grip? = none
 live handle: Angle? = match @step {
   :blades => @selected.map(index => @build.bearing(@build.loose[index]))
   :brace(index) => some(@build.bearing(@build.braces[index].arm()))
-  :flying(_) => none
+  :waiting | :flying(_) => none
   :report(hub) => some(hub.heading)
 }
 
@@ -35,6 +36,16 @@ fn usual_blade_count() -> BladeCount { logbook.hubs.last()?.blade_count() else 5
 
 fn deal(blade_count: BladeCount) -> Build {
   plan.next_build(logbook.hubs, blade_count, Random.below(1_000_000_000))
+}
+
+task open_the_bench {
+  run while @step == :waiting
+  restart on logbook.is_loading
+
+  // The game goes on even in a browser whose storage never answers.
+  if logbook.is_loading { await sleep(3s) }
+  @build = deal(usual_blade_count())
+  go_to(:blades)
 }
 
 // Another tab may have just tested the direction that this hub was dealt.
@@ -80,7 +91,7 @@ fn move_handle(bearing: Angle) {
   match @step {
     :blades => @build.move_blade(@selected else return, offset)
     :brace(index) => @build.open_brace(index, offset - @build.braces[index].root)
-    :flying(_) => {}
+    :waiting | :flying(_) => {}
     :report(hub) => @step = :report(hub.turned(wrap(bearing - hub.heading)))
   }
 }
@@ -96,7 +107,7 @@ pub fn press(pointer: Int, bearing: Angle) {
   match @step {
     :blades => pick_blade(@build.offset(bearing))
     :brace(_) => if distance(@handle else return, bearing) > reach { move_handle(bearing) }
-    :flying(_) | :report(_) => {}
+    :waiting | :flying(_) | :report(_) => {}
   }
 
   @grip = @handle.map(handle => Grip { pointer, slip: handle - bearing })

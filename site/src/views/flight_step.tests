@@ -122,7 +122,6 @@ test "a flight waits while its tab is hidden" {
 test "a skipped flight stays over, and flying again starts afresh without logging the hub twice" {
   set_time_limit(120s)
   tab = flying(even)
-  logged = tab.stored(:local, "logbook")
   wait(4s)
   tab.click("Skip to the report")
   expect tab.count(css(".landing")) == 0
@@ -135,5 +134,6 @@ test "a skipped flight stays over, and flying again starts afresh without loggin
   tab.click("Build another hub")
   wait(15s)
   expect tab.is_visible("4 blades to go.")
-  expect logged is not none and tab.stored(:local, "logbook") == logged
+  tab.reload()
+  expect tab.count(css(".hub")) == 1
 }

@@ -83,7 +83,8 @@ test "habits are named once there's enough to go on" {
     "Typically −0.5°, with 6 too wide and 6 too narrow.",
   ]
 
-  player.save_logbook(tab, List.filled(3, saved_hub(3220, blades: "0,760,1460,2150,2860")))
+  for i in 3..6 { tab.store_file("flights/{i}", none) }
+  player.save_flights(tab, List.filled(3, saved_hub(3220, blades: "0,760,1460,2150,2860")))
   expect tab.texts(css(".findings strong"))
     == ["Too early to say", "You squeeze these", "No clear habit"]
   expect tab.is_visible("Measured 3 of the 6 that it takes.")

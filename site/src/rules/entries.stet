@@ -1,0 +1,21 @@
+// The logbook's entries. Each is saved by itself, so it has a number that gives its place.
+import json { Json }
+import ./hub { Hub }
+
+// Two tabs that save at the same moment give their entries the same number.
+pub data Entry is Json { number: Int, hub: Hub }
+
+pub fn next_entry(earlier: [Entry], hub: Hub) -> Entry {
+  claim result.hub == hub
+  claim every entry in earlier { entry.number < result.number }
+
+  Entry { number: (earlier.map(entry => entry.number).max() else 0) + 1, hub }
+}
+
+// The heading breaks a tie, so that the order doesn't depend on which entry a tab heard of first.
+pub fn oldest_first(entries: [Entry]) -> List<Entry> {
+  claim is_permutation(result, entries)
+  claim every i in 1..result.size { result[i - 1].number <= result[i].number }
+
+  entries.sorted_by(entry => (entry.number, entry.hub.heading))
+}
