@@ -207,3 +207,9 @@ test "whatever two tabs do, each lists every flight that's saved, and its own th
     }
   }
 }
+
+test "one damaged hub doesn't hide the others, and the player is told" {
+  tab = open_with_old_list([saved_hub(0), saved_hub(450, blades: "0,2000,100"), saved_hub(900)])
+  expect listed(tab) == [0.0, 90.0]
+  expect tab.is_visible("Some flights couldn't be read, and are left out.")
+}
