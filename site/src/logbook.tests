@@ -3,6 +3,8 @@ import ./player { build_by_keys, heading, open_with, saved_hub }
 
 with test_tabs
 
+const left_out = "Some flights couldn't be read, and are left out."
+
 // Which eighth of the circle the first blade points into, counting clockwise from straight up.
 fn eighth(tab: BrowserTab) -> Int { ((heading(tab) + 22.5) / 45.0).floor().to_int_clamped() % 8 }
 
@@ -211,5 +213,23 @@ test "whatever two tabs do, each lists every flight that's saved, and its own th
 test "one damaged hub doesn't hide the others, and the player is told" {
   tab = open_with_old_list([saved_hub(0), saved_hub(450, blades: "0,2000,100"), saved_hub(900)])
   expect listed(tab) == [0.0, 90.0]
-  expect tab.is_visible("Some flights couldn't be read, and are left out.")
+  expect tab.is_visible(left_out)
+}
+
+test "wherever a hub is saved and however it's damaged, the rest are listed" {
+  set_time_limit(120s)
+  var saved = [saved_hub(0), saved_hub(450), saved_hub(900)], starts: List<F64> = [0.0, 45.0, 90.0]
+  place = each(0..3)
+  saved[place] = each("null", "\{}", saved_hub(3600), saved_hub(0, misses: (0, 601)))
+  _ = starts.remove(place)
+  tab = if each(false, true) { open_with_old_list(saved) } else { open_with(saved) }
+  expect listed(tab) == starts and tab.is_visible(left_out)
+}
+
+test "the player is told of flights that are left out even if none can be read, and only then" {
+  expect not open_with([saved_hub(0)]).is_visible(left_out)
+  tab = open_blank_tab(browser: "other")
+  tab.store(:local, "logbook", `{"hubs":[{"head`)
+  tab.visit("/")
+  expect tab.is_visible(left_out) and tab.is_visible("4 blades to go.")
 }
