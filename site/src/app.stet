@@ -39,6 +39,9 @@ view Page() {
         :report(hub) => <Report hub={hub}/>
       }
     </section>
+    if logbook.has_left_some_out {
+      <p class="alert warning" role="status">"Some flights couldn't be read, and are left out."</p>
+    }
     if workshop.step != :waiting { <YourEye hubs={logbook.hubs}/> }
     if not logbook.hubs.is_empty() { <FlightLog hubs={logbook.hubs}/> }
     <dialog.ConfirmDialog/>

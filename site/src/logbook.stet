@@ -9,14 +9,35 @@ import ./rules/hub { Hub }
 live flights = storage.records<Entry>("flights")
 
 // Earlier versions of the page kept every hub in this one list. It's never added to.
-data Logbook is Json { hubs: List<Hub> = [] }
+data Logbook { hubs: List<Hub> = [], has_damage: Bool = false }
 
-live old_list = storage.slot("logbook", Logbook {})
+Logbook is Json {
+  is_saved = true
+  skip has_damage
+}
+
+data RawLogbook is Json { hubs: List<json.RawJson> = [] }
+
+fn read_old_list(text: Str) -> Logbook? {
+  if json.try_decode<Logbook>(text) is some(whole) { return whole }
+
+  // A damaged hub mustn't hide the others.
+  raw = try json.try_decode<RawLogbook>(text)
+  readable = raw.hubs.filter_map(hub => json.try_decode<Hub>(hub.text()))
+  Logbook { has_damage: readable.size < raw.hubs.size, hubs: readable }
+}
+
+live old_list = storage.slot("logbook", Logbook {}, from_text: read_old_list)
 
 pub live hubs = @old_list.value.hubs + oldest_first(@flights.all.values()).map(entry => entry.hub)
 
 // Until this is false, `hubs` may be missing some.
 pub live is_loading = @flights.is_loading
+
+pub live has_left_some_out = @flights.is_unavailable
+  or not @flights.unreadable.is_empty()
+  or @old_list.is_unreadable
+  or @old_list.value.has_damage
 
 pub fn record(hub: Hub) {
   @flights.set(page.uuid(), next_entry(@flights.all.values(), hub))
