@@ -233,3 +233,14 @@ test "the player is told of flights that are left out even if none can be read, 
   tab.visit("/")
   expect tab.is_visible(left_out) and tab.is_visible("4 blades to go.")
 }
+
+test "clearing forgets every flight, even one that's damaged or was set aside" {
+  tab = open_with_old_list([saved_hub(0), saved_hub(3600)])
+  for key in ["logbook.unread", "logbook.replaced"] { tab.store(:local, key, saved_hub(450)) }
+  player.save_flights(tab, [saved_hub(900), saved_hub(3600)])
+  tab.click("Clear the logbook")
+  tab.click("Clear it")
+  expect listed(tab).is_empty() and not tab.is_visible(left_out)
+  expect tab.stored_keys(:local).is_empty()
+  expect tab.stored_file("flights/0") is none and tab.stored_file("flights/1") is none
+}
