@@ -44,6 +44,10 @@ pub fn record(hub: Hub) {
 }
 
 pub fn clear() {
-  for key in @flights.all.keys() { @flights.remove(key) }
-  @old_list.set(Logbook {})
+  for key in @flights.all.keys() + @flights.unreadable { @flights.remove(key) }
+
+  // A slot sets aside what it can't read, under keys that begin with its own.
+  for key in Storage.keys(:local) {
+    if key.cut('.').0 == "logbook" { _ = Storage.set(:local, key, none) }
+  }
 }
