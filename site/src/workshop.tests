@@ -1,4 +1,4 @@
-import test_tabs { open_tab }
+import test_tabs { BrowserTab, css, open_tab }
 import ./player { blade_count, heading, place_blades }
 
 with test_tabs
@@ -11,4 +11,45 @@ test "a half-built hub is still on the bench after a reload" {
   tab.reload()
   expect blade_count(tab) == 4 and tab.is_visible("5 blades to go.")
   expect heading(tab) == first and player.selected_offset(tab) == 121.5
+}
+
+// The step's heading, and the bearing of each part that's on the table.
+fn on_the_bench(tab: BrowserTab) -> (List<Text>, List<F64>) {
+  parts: List<Text> = if blade_count(tab) == 0 {
+    [".strip.fixed", ".strip.swinging"]
+  } else {
+    List.filled_by(blade_count(tab), i => ".turntable .blade:nth-of-type({i + 1})")
+  }
+
+  (tab.texts(css(".prompt h2")), parts.map(part => player.bearing(tab, part)))
+}
+
+test "a reload changes nothing at any point in building a hub, and never logs it twice" {
+  set_time_limit(120s)
+  tab = open_tab("/")
+  buttons = [
+    "Add", "7 blades", "Add", "Nudge clockwise", "Add", "Remove", "5 blades", "Add", "Add",
+    "Bolt them down", "Nudge clockwise", "Back", "Bolt them down", "Tighten it", "Nudge clockwise",
+    "Back", "Tighten it",
+  ]
+
+  for button in buttons {
+    tab.click(button)
+    before = on_the_bench(tab)
+    tab.reload()
+    expect on_the_bench(tab) == before and tab.count(css(".hub")) == 0
+  }
+
+  tab.click("Tighten it and fly")
+  if each(false, true) { tab.click("Skip to the report") }
+  tab.reload()
+  expect tab.is_visible("4 blades to go.") and tab.count(css(".hub")) == 1
+}
+
+test "each tab keeps its own hub" {
+  (first, second) = (open_tab("/"), open_tab("/"))
+  place_blades(first, [70.0])
+  place_blades(second, [100.0, 200.0])
+  first.reload()
+  expect blade_count(first) == 2 and blade_count(second) == 3 and blade_count(open_tab("/")) == 1
 }
