@@ -1,6 +1,7 @@
 import icons { Icon }
 import widgets/dialog
 import widgets/shortcuts
+import ./bench
 import ./keys
 import ./logbook
 import ./pilot
@@ -23,9 +24,9 @@ claim before logbook.record(hub) {
   any Build.finish(_) returned finished { finished == hub }
 }
 
-// Only clearing it writes over text that's in the browser's storage. Flights are files, which
-// `storage.records` saves by itself, so package.stet keeps those to logbook.stet.
-claim never uses Storage.set except [logbook.clear, Storage.set_file]
+// Only clearing it, and keeping the bench, write over text that's in the browser's storage. Flights
+// are files, which `storage.records` saves by itself, so package.stet keeps those to logbook.stet.
+claim never uses Storage.set except [logbook.clear, bench.keep, Storage.set_file]
 
 view Page() {
   <main on.keydown={keys.press(event)}>

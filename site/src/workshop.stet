@@ -1,4 +1,5 @@
 // What's on the bench, and everything that the player can do to it.
+import ./bench { Unfinished }
 import ./logbook
 import ./pilot
 import ./rules/angles { Angle, degree, distance, wrap }
@@ -44,8 +45,22 @@ task open_the_bench {
 
   // The game goes on even in a browser whose storage never answers.
   if logbook.is_loading { await sleep(3s) }
-  @build = deal(usual_blade_count())
-  go_to(:blades)
+  @build = bench.kept?.build else deal(usual_blade_count())
+  select_latest()
+  go_to(if bench.kept?.brace is some(index) { :brace(index) } else { :blades })
+}
+
+live unfinished: Unfinished? = match @step {
+  :blades if not @build.loose.is_empty() => some(Unfinished { build: @build, brace: none })
+  :brace(index) => some(Unfinished { build: @build, brace: index })
+  else => none
+}
+
+task keep_the_bench {
+  run while @step != :waiting
+  restart on @unfinished
+
+  bench.keep(@unfinished)
 }
 
 // Another tab may have just tested the direction that this hub was dealt.

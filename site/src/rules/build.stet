@@ -1,4 +1,5 @@
 // A hub that's still on the bench.
+import json { Json }
 import ./angles { Angle, degree, distance, half_turn, wrap }
 import ./hub { BladeCount, Brace, Hub, Opening, braces_per_hub }
 
@@ -29,6 +30,8 @@ pub type Build {
       @braces[i].root == dealt.root and @braces[i].requested == dealt.requested
     }
   }
+
+pub Build is Json
 
 pub fn Build.new(heading: Angle, blade_count: BladeCount, braces: [Brace]) -> Build {
   require braces.size == braces_per_hub
