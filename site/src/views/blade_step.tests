@@ -45,6 +45,13 @@ test "trying to drag the red blade moves nothing" {
   expect blade_count(tab) == 1 and heading(tab) == first
 }
 
+test "trying to drag the red blade moves nothing when all the blades are on, either" {
+  tab = open_tab("/")
+  place_blades(tab, [72.0, 144.0, 216.0, 280.0])
+  drag(tab, heading(tab), heading(tab) + 20.0)
+  expect player.offset(tab, ".turntable .blade:nth-of-type(2)") == 72.0
+}
+
 test "a right click adds no blade" {
   tab = open_tab("/")
   point(tab, heading(tab) + 100.0)
