@@ -62,6 +62,18 @@ pub fn Build.remove_blade(edit self, index: Int) { _ = @loose.remove(index) }
 // The blade that a press at `offset` takes hold of. Until they're all on, it has to be within
 // reach.
 pub fn Build.blade_at(self, offset: Angle) -> Int? {
+  // It's the nearest blade, and one that's under the press can always be picked up.
+  claim if result is some(index) {
+    every blade in @loose { distance(@loose[index], offset) <= distance(blade, offset) }
+  }
+
+  claim if @loose.any(blade => distance(blade, offset) <= reach) { result is not none }
+
+  // Pressing the first blade never disturbs one that lies somewhere else.
+  claim if result is some(index) and distance(offset, 0) <= reach {
+    distance(@loose[index], offset) <= reach
+  }
+
   nearest = try @loose.min_by(blade => distance(blade, offset))
   if @blades_left() > 0 and distance(nearest, offset) > reach { return none }
   @loose.find(nearest)
