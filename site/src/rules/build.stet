@@ -59,8 +59,8 @@ pub fn Build.add_blade(edit self, offset: Angle) -> Int? {
 pub fn Build.move_blade(edit self, index: Int, offset: Angle) { @loose[index] = offset }
 pub fn Build.remove_blade(edit self, index: Int) { _ = @loose.remove(index) }
 
-// The blade that a press at `offset` takes hold of. Until they're all on, it has to be within
-// reach.
+// The blade that a press at `offset` takes hold of. It has to be within reach, unless they're all
+// on and the press isn't on the first.
 pub fn Build.blade_at(self, offset: Angle) -> Int? {
   // It's the nearest blade, and one that's under the press can always be picked up.
   claim if result is some(index) {
@@ -75,7 +75,8 @@ pub fn Build.blade_at(self, offset: Angle) -> Int? {
   }
 
   nearest = try @loose.min_by(blade => distance(blade, offset))
-  if @blades_left() > 0 and distance(nearest, offset) > reach { return none }
+  is_on_first = distance(offset, 0) <= reach
+  if (@blades_left() > 0 or is_on_first) and distance(nearest, offset) > reach { return none }
   @loose.find(nearest)
 }
 

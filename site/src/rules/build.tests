@@ -23,7 +23,8 @@ test "a press takes a blade that's within reach, or the nearest once they're all
   expect build_with([]).blade_at(700) is none
   expect build_with([700, 1400]).blade_at(1520) == 1
   expect build_with([700, 1400]).blade_at(1521) is none
-  expect build_with([700, 1400, 3300, 2100]).blade_at(100) == 2
+  expect build_with([700, 1400, 3300, 2100]).blade_at(121) == 2
+  expect build_with([700, 1400, 3300, 2100]).blade_at(120) is none
 }
 
 test "going clockwise visits every blade, even two at one angle" {
