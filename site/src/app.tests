@@ -35,6 +35,13 @@ test "the list of keys opens, and keys don't reach the bench behind it" {
   expect not tab.is_visible("Swing clockwise") and player.blade_count(tab) == 2
 }
 
+test "the list of keys is there however narrow or zoomed the window is" {
+  tab = open_tab("/")
+  tab.resize(each(340, 640, 1280), 700)
+  tab.press_in("Keys", "enter")
+  expect tab.is_visible("Pick the next blade") and not tab.overflows_horizontally(css("dialog"))
+}
+
 test "a flight still gets its report when the browser has no room to save it" {
   tab = open_tab("/")
   tab.set_storage_full(true)
