@@ -30,6 +30,11 @@ main { max-width: 76rem; margin: 0 auto; padding: 1rem clamp(0.75rem, 3vw, 2rem)
 .masthead h1 { font-size: clamp(1.4rem, 4vw, 2rem) }
 .masthead p { margin: 0; color: var(--muted-foreground) }
 
+/* A phone has no keys to list. A window that's only narrow, or zoomed, still does. */
+@media (pointer: coarse) and (max-width: 48rem) {
+  .masthead button { display: none }
+}
+
 .sheet {
   margin-bottom: 1.5rem;
   padding: clamp(1rem, 3vw, 1.5rem);

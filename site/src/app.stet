@@ -57,7 +57,7 @@ view Masthead() {
       <h1>"Space the Fan Blades"</h1>
       <p>"One inventor, a heap of ceiling fans, and no protractor."</p>
     </hgroup>
-    <button class="ghost wide-only" on.click={@shows_keys = true}>
+    <button class="ghost" on.click={@shows_keys = true}>
       <Icon name={icons.keyboard}/>"Keys"
     </button>
   </header>
