@@ -95,6 +95,15 @@ test "the craft flies to the pointer's height" {
   expect y_of(tab, ".craft").is_near(250.0, 2.0) and tab.count(css(".tally .missed")) == 1
 }
 
+test "the sky's whole height shows in any shape of window, so the craft goes where it's aimed" {
+  set_time_limit(120s)
+  tab = flying(even)
+  (width, height) = each((800, 260), (830, 330), (340, 700), (1920, 500))
+  tab.resize(width, height)
+  (frame, picture) = (tab.bounding_box(css(".sky")), tab.bounding_box(css(".sky > rect")))
+  expect picture.y.is_near(frame.y, 0.5) and picture.height.is_near(frame.height, 0.5)
+}
+
 test "a tap steers too" {
   set_time_limit(120s)
   tab = open_blank_tab()
