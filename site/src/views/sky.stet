@@ -11,6 +11,10 @@ const craft_scale = 0.85
 // This is from the craft's middle to its wheels.
 const craft_radius = 69.0
 
+// As a share of the stage's height. A wider frame would crop the picture, and `follow` counts on
+// its whole height showing.
+const widest_percent = 100.0 * scenery.width / scenery.height
+
 fn y_of(height: F64) -> F64 { ground - craft_radius - height }
 
 fn follow(event: PointerEvent) {
@@ -22,6 +26,7 @@ pub view Sky(flight: Flight, blades: [Angle]) {
     class="sky"
     viewBox="0 0 {scenery.width} {scenery.height}"
     preserveAspectRatio="xMinYMid slice"
+    style.max-width="{widest_percent}cqh"
     role="img"
     aria-label="The test flight"
     on.pointerdown={follow(event)}
