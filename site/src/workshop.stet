@@ -77,6 +77,10 @@ pub fn go_to(next: Step) {
 
 // The hub is logged before it flies, so that leaving in midair loses nothing.
 pub fn finish() {
+  // One press logs one flight at most, and no hub takes off from the bench without being logged.
+  claim logbook.record.calls.size <= 1
+  claim before take_off(flown) { logbook.record(hub: flown) called }
+
   hub = @build.finish() else return
   logbook.record(hub)
   take_off(hub)
