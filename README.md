@@ -14,6 +14,12 @@ Below the workshop, a flower shows which directions you squeeze or stretch, and 
     stet test --thorough --scripts   # needs Node 22.15 or later, and Chromium
     stet release                     # writes the site to site/dist
 
+## Questions for the owner
+
+- **How sure should the flower be before it names a habit?** It looks at three families after every hub, so luck gets many tries. In a simulation, a player with no bias at all had a habit showing after ten hubs 9% of the time, and had seen one at some point in thirty hubs 38% of the time. A stricter test would take longer to find a real one.
+- **Should choosing fewer blades be undoable?** The latest blades come off at once, and choosing more again doesn't bring them back. The page could remember where they were.
+- **Is an orientation the way that the first blade points?** That's what "least tested" counts, over all numbers of blades together. The petals' counts only break ties. They could decide it, which would aim each hub at the flower's thinnest petals.
+
 ## The rules that it keeps
 
 | Rule | Proved | Only tested |
@@ -21,14 +27,14 @@ Below the workshop, a flower shows which directions you squeeze or stretch, and 
 | Turning a finished hub never changes its score. | Any hub, turned by any angle, has the same marks, gaps, wobble and rattle. | Dragging on the report makes such a turn, and leaves the flower alone. |
 | The displayed gaps always total 360°. | Every hub's gaps add up to exactly 360°, and each runs from one blade to the next. A finished hub has just the blades and braces that were on the bench, and no gap under 18°. | The page prints those gaps without rounding them. |
 | Evenness is scored apart from balance, so errors that cancel can't earn a perfect mark. | Evenness depends on the gaps alone, in any order. It's 100 just when every gap is less than 0.1° from an equal share, and making misses larger, either way, never raises it. An overall 100 needs that 100, exact braces and a balance of 100. Each mark is worked out as below. | The grams that balance is marked from, and that an overall 100 can be earned with each number of blades. |
-| New hubs start at the orientations least tested so far. | Given the hubs that have flown, the new one's first blade points into whichever of eight directions has had the fewest starts, and its braces face the two that have had the fewest braces. Working on a hub can't turn it, or change what its braces ask for. | The page passes in the whole logbook. Ties are broken, and each deal leans, as below. |
+| New hubs start at the orientations least tested so far. | Given the hubs that have flown, the new one's first blade points into whichever of eight directions has had the fewest starts, and its braces face the two that have had the fewest braces. Adding, moving or removing a blade, or opening a brace, can't turn it or change what its braces ask for. | The page passes in the whole logbook, and brings the same hub back after a reload. Ties are broken, and each deal leans, as below. |
 | The flight wobbles by the combined imbalance. | Given the imbalance in grams, the wobble is as below. It's zero just when they are, and more grams always make more of it. It rattles just when evenness or the braces lost a point. A flight keeps its hub's wobble and rattle from start to end. | Adding the pulls up into grams, which is compared with a second formula, and that the helicopter swings by that wobble. Both use sines, which the prover can't follow. |
 | The flower shows what you squeeze or stretch. | Each gap and each brace of each hub makes just one reading, where its middle faced, which is positive if it was too wide and negative if too narrow. A hub with a perfect mark has no errors. A petal's counts and median are those of the readings in its direction, and likewise for upright, diagonal and level. Those three get a habit only if most of their readings show it, and always if six or more all do. The dots are the latest 200 readings. | Where luck ends and a habit begins, showing only blades or braces, the directions' names, and the drawing. |
-| The logbook keeps every flight until you clear it. | The page clears it only after a yes in a dialog. Only finishing a hub adds to it, and what's logged is a hub just as it was finished. Nothing else in the page writes to it. A best mark is the highest among the hubs with that many blades. | Each finished hub is saved, once, with the earlier ones kept. The rows that are listed. |
+| The logbook keeps every flight until you clear it. | The page asks to clear it only after a yes in a dialog. It asks to add a hub only when that's finished, just as it was finished, once for each press, and before it takes off. A new entry is numbered above those that it's given, and sorting entries puts them in that order and loses none. A best mark is the highest among the hubs with that many blades. | All that logbook.stet does with the browser's storage: that adding a flight keeps the others, and that nothing but clearing removes one. That a finished hub can't be finished again. The rows that are listed. |
 
-Marking a hub and working out its shake never panic. The other proofs about values cover calls that return, and no proof covers what a view draws. Those on clearing and adding to the logbook rely on Stet's experimental model of a page. They stop at the browser's storage: a logbook that can't be read there shows as empty, and the next save sets a copy of it aside, and if two tabs save within a few milliseconds, one flight can be lost.
+It's also proved that a press takes hold of no blade but the nearest, and that one on the red blade takes none that's more than 12° away. Marking a hub and working out its shake never panic. The other proofs about values cover calls that return, and no proof covers what a view draws. Those on clearing and adding to the logbook rely on Stet's experimental model of a page. The compiler lets only logbook.stet and bench.stet use the browser's storage.
 
-Page tests read the figures and drawings back, and try the mouse, touch, keys, a small screen, a hidden tab, two tabs, and storage that's damaged or full.
+Page tests read the figures and drawings back, and try the mouse, touch, keys, a small screen, a hidden tab, reloads, two tabs, and storage that's damaged or full. Two tabs that save at the same moment, a killed browser, and storage that refuses or never answers have only been tried by hand.
 
 ## What the brief left open
 
@@ -36,12 +42,13 @@ Page tests read the figures and drawings back, and try the mouse, touch, keys, a
 - **Marks** start at 100. Evenness loses 5 points for each degree of average miss, braces lose 3, and balance loses 1 for each 4 g. The overall mark is their average, with evenness counted twice. Hoops don't count.
 - **Imbalance** adds up the pull of each 500 g blade, and of each 200 g brace by as much as it misses its angle. It makes the slow wobble, which for g grams is 130 × g / (g + 160) each way, in the picture's units. Misses also make a fast rattle, even when their pulls cancel.
 - **Blades** have to be 18° apart before they can be bolted down. A nudge is 0.3° and a swing is 4.7°, which makes presses awkward to count.
-- **A hub is logged as it takes off,** the way that it lay on the bench. Flying it again doesn't log it again. A hub that isn't finished is lost on a reload.
+- **A hub is logged as it takes off,** the way that it lay on the bench. Flying it again doesn't log it again. A hub that isn't finished outlasts a reload, but not the closing of its tab.
+- **A flight that can't be read** is left out, with a notice, and stays in storage until the logbook is cleared. One that there's no room for gets a notice too. It's saved with that tab's next flight, and is lost if the tab is reloaded or closed first. The bench waits up to 3 s for the logbook before it deals.
 - **An angle belongs to the petal that its middle faced.** A petal's length is its median error, drawn up to 8° either way. The dots are the latest 200 angles. A habit is named after six angles or more, if they lean one way by more than luck is likely to explain.
-- **Among equally tested starts,** the one whose gaps would face the least measured petals wins. The braces face the two directions that have had the fewest braces. Each leans at random within its direction. If another tab flies a hub, this tab's is dealt again, unless you've added a blade to it.
+- **Among equally tested starts,** the one whose gaps would face the least measured petals wins, going by the number of blades that was chosen when it was dealt. The braces face the two directions that have had the fewest braces. Each leans at random within its direction. If another tab flies a hub, this tab's is dealt again, unless you've added a blade to it.
 
 ## The code
 
-site/src/rules/ has the rules and their claims, with no vars or views. workshop.stet, pilot.stet and logbook.stet hold the page's state, and site/src/views/ draws it. The claims about what any handler may do are at the top of app.stet. Each file's tests are next to it.
+site/src/rules/ has the rules and their claims, with no vars or views. workshop.stet and pilot.stet hold the page's state, logbook.stet and bench.stet keep it in the browser, and site/src/views/ draws it. The claims about what any handler may do are at the top of app.stet. Each file's tests are next to it.
 
-It uses Stet's look, icons, dialog, shortcuts and data_table. It leaves out tabs, so that the flower stays on the same page as the bench; tooltips, since the petals' figures are always printed; gestures, which pans and zooms, where the table needs a bearing from its center; and toasts, since the only notice is the one that storage gives by itself.
+It uses Stet's look, icons, dialog, shortcuts and data_table. It leaves out tabs, so that the flower stays on the same page as the bench; tooltips, since the petals' figures are always printed; gestures, which pans and zooms, where the table needs a bearing from its center; and toasts, since storage gives its own notice of a failed save, and the one about unreadable flights has to stay.
