@@ -14,12 +14,6 @@ Below the workshop, a flower shows which directions you squeeze or stretch, and 
     stet test --thorough --scripts   # needs Node 22.15 or later, and Chromium
     stet release                     # writes the site to site/dist
 
-## Questions for the owner
-
-- **How sure should the flower be before it names a habit?** It looks at three families after every hub, so luck gets many tries. In a simulation, a player with no bias at all had a habit showing after ten hubs 9% of the time, and had seen one at some point in thirty hubs 38% of the time. A stricter test would take longer to find a real one.
-- **Should choosing fewer blades be undoable?** The latest blades come off at once, and choosing more again doesn't bring them back. The page could remember where they were.
-- **Is an orientation the way that the first blade points?** That's what "least tested" counts, over all numbers of blades together. The petals' counts only break ties. They could decide it, which would aim each hub at the flower's thinnest petals.
-
 ## The rules that it keeps
 
 | Rule | Proved | Only tested |
@@ -42,9 +36,12 @@ Page tests read the figures and drawings back, and try the mouse, touch, keys, a
 - **Marks** start at 100. Evenness loses 5 points for each degree of average miss, braces lose 3, and balance loses 1 for each 4 g. The overall mark is their average, with evenness counted twice. Hoops don't count.
 - **Imbalance** adds up the pull of each 500 g blade, and of each 200 g brace by as much as it misses its angle. It makes the slow wobble, which for g grams is 130 × g / (g + 160) each way, in the picture's units. Misses also make a fast rattle, even when their pulls cancel.
 - **Blades** have to be 18° apart before they can be bolted down. A nudge is 0.3° and a swing is 4.7°, which makes presses awkward to count.
+- **Choosing fewer blades sets the latest aside.** Choosing more puts them back exactly where they were, earliest placed first, as many as fit. They outlast a reload, and never count in a mark, a flight or the flower. They're forgotten once you add, move or remove a blade, or bolt the blades down. Picking a blade without moving it forgets nothing.
 - **A hub is logged as it takes off,** the way that it lay on the bench. Flying it again doesn't log it again. A hub that isn't finished outlasts a reload, but not the closing of its tab.
 - **A flight that can't be read** is left out, with a notice, and stays in storage until the logbook is cleared. One that there's no room for gets a notice too. It's saved with that tab's next flight, and is lost if the tab is reloaded or closed first. The bench waits up to 3 s for the logbook before it deals.
-- **An angle belongs to the petal that its middle faced.** A petal's length is its median error, drawn up to 8° either way. The dots are the latest 200 angles. A habit is named after six angles or more, if they lean one way by more than luck is likely to explain.
+- **An angle belongs to the petal that its middle faced.** A petal's length is its median error, drawn up to 8° either way. The dots are the latest 200 angles.
+- **A habit is named only when it's sure.** In a family of n angles, one side's lead is the number that lean that way, less all the others, exact ones included. Under six angles, it's "Too early to say". A lead of 3√n or more is a habit, "You stretch these" or "You squeeze these", which takes at least nine angles. Otherwise a lead of 2√n or more is "Leaning wide, but it may be luck" or "Leaning narrow, but it may be luck", and is drawn more faintly. Anything less is "No clear habit". That goes for all three choices of angles to show.
+- **"Least tested" goes by the way that the first blade points,** over all numbers of blades together. The petals' counts only break ties.
 - **Among equally tested starts,** the one whose gaps would face the least measured petals wins, going by the number of blades that was chosen when it was dealt. The braces face the two directions that have had the fewest braces. Each leans at random within its direction. If another tab flies a hub, this tab's is dealt again, unless you've added a blade to it.
 
 ## The code
