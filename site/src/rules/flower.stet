@@ -5,12 +5,16 @@ import ./readings { Reading }
 // With fewer readings than this, any pattern could be luck.
 pub const fewest_for_habit = 6
 
+// How many standard deviations of a tossed coin one side has to lead by.
+const leaning_bar = 2
+const habit_bar = 3
+
 const most_dots = 200
 
 // `typical` is the median error, so that one wild hub can't bend a petal for good.
 pub data Tally { count: Size, stretched: Size, squeezed: Size, typical: Int? }
 
-pub type Habit = unknown | mixed | squeezes | stretches
+pub type Habit = unknown | mixed | leans_narrow | leans_wide | squeezes | stretches
 
 // The readings that are drawn one by one. `all` has the oldest first.
 pub fn dots(all: [Reading]) -> [Reading] {
@@ -35,9 +39,9 @@ pub fn family(all: [Reading], family: Family) -> Tally {
   claim result.squeezed == all.count(it => is_near(it.bearing, family) and it.error < 0)
   claim is_median(result.typical, all.filter(it => is_near(it.bearing, family)).map(it => it.error))
 
-  // The figure that's printed under a habit never leans the other way.
-  claim if result.habit() == :stretches { (result.typical else 0) > 0 }
-  claim if result.habit() == :squeezes { (result.typical else 0) < 0 }
+  // The figure that's printed under a habit or a leaning never points the other way.
+  claim if result.habit() is :stretches | :leans_wide { (result.typical else 0) > 0 }
+  claim if result.habit() is :squeezes | :leans_narrow { (result.typical else 0) < 0 }
 
   tally(all.filter(it => it.direction().family == family))
 }
@@ -77,25 +81,47 @@ fn median(errors: [Int]) -> Int? {
   (sorted[(sorted.size - 1) / 2] + sorted[sorted.size / 2]) / 2
 }
 
-// This is a sign test. One side's lead has to be two standard deviations more than tossing a coin
-// would give it.
+// This is a sign test, with a lower bar for a leaning than for a habit.
 pub fn Tally.habit(self) -> Habit {
-  // Nobody is told of a habit that most of their angles don't show.
-  claim if result == :stretches { 2 * @stretched > @count }
-  claim if result == :squeezes { 2 * @squeezed > @count }
+  // Nobody is told of a habit or a leaning that most of their angles don't show.
+  claim if result is :stretches | :leans_wide { 2 * @stretched > @count }
+  claim if result is :squeezes | :leans_narrow { 2 * @squeezed > @count }
 
-  // Six angles are enough to judge by, and are a habit if they all lean one way.
+  // Nobody is told of a habit on a lead of less than 3√n, or on fewer than nine angles.
+  claim if result == :stretches { leads_by(3, @stretched, @count) }
+  claim if result == :squeezes { leads_by(3, @squeezed, @count) }
+  claim if result is :stretches | :squeezes and @stretched + @squeezed <= @count { @count >= 9 }
+
+  // Six angles are enough to judge by. Each lead then gets the highest grade that it earns.
   claim (result == :unknown) == (@count < 6)
-  claim if @stretched == @count >= 6 { result == :stretches }
-  claim if @squeezed == @count >= 6 and @stretched == 0 { result == :squeezes }
+  claim if @count >= 6 and @stretched + @squeezed <= @count {
+    (result == :stretches) == leads_by(3, @stretched, @count)
+      and (result == :squeezes) == leads_by(3, @squeezed, @count)
+      and (result is :stretches | :leans_wide) == leads_by(2, @stretched, @count)
+      and (result is :squeezes | :leans_narrow) == leads_by(2, @squeezed, @count)
+  }
+
+  // If they all lean one way, six are at least a leaning, and nine are a habit.
+  claim if @stretched == @count >= 6 { result is :stretches | :leans_wide }
+  claim if @stretched == @count >= 9 { result == :stretches }
+  claim if @squeezed == @count >= 6 and @stretched == 0 { result is :squeezes | :leans_narrow }
+  claim if @squeezed == @count >= 9 and @stretched == 0 { result == :squeezes }
 
   if @count < fewest_for_habit { return :unknown }
-  if @is_clear_lead(@stretched) { return :stretches }
-  if @is_clear_lead(@squeezed) { return :squeezes }
+  if @clears(habit_bar, @stretched) { return :stretches }
+  if @clears(leaning_bar, @stretched) { return :leans_wide }
+  if @clears(habit_bar, @squeezed) { return :squeezes }
+  if @clears(leaning_bar, @squeezed) { return :leans_narrow }
   :mixed
 }
 
-fn Tally.is_clear_lead(self, votes: Size) -> Bool {
+// Whether one side of n angles, less all the others, comes to `roots` times √n or more.
+spec fn leads_by(roots: Int, side: Int, n: Int) -> Bool {
+  others = n - side
+  side > others and (side - others) * (side - others) >= roots * roots * n
+}
+
+fn Tally.clears(self, bar: Int, votes: Size) -> Bool {
   lead = 2 * votes - @count
-  lead > 0 and lead * lead >= 4 * @count
+  lead > 0 and lead * lead >= bar * bar * @count
 }

@@ -9,8 +9,8 @@ header { grid-area: header }
 .findings { grid-area: findings }
 p { margin: 0.5rem 0 0; color: var(--muted-foreground) }
 
-.stretches { --ink: var(--stretched-ink); --fill: var(--stretched) }
-.squeezes { --ink: var(--squeezed-ink); --fill: var(--squeezed) }
+.stretches, .leans_wide { --ink: var(--stretched-ink); --fill: var(--stretched) }
+.squeezes, .leans_narrow { --ink: var(--squeezed-ink); --fill: var(--squeezed) }
 b, strong { color: var(--ink, var(--foreground)) }
 
 ul { margin: 0.25rem 0 0; padding: 0; list-style: none }
@@ -19,6 +19,10 @@ li h3, li p { margin: 0; color: var(--muted-foreground); font-size: 0.875rem; fo
 li svg { flex: none; width: 3rem; fill: var(--rule) }
 .member { fill: var(--fill, var(--muted-foreground)) }
 strong { font: 700 1.15rem var(--font-heading) }
+
+/* A leaning is only penciled in. */
+:is(.leans_wide, .leans_narrow) strong { color: var(--muted-foreground); font-size: 1rem; font-style: italic; font-weight: 400 }
+:is(.leans_wide, .leans_narrow) .member { fill: none; stroke: var(--ink); stroke-dasharray: 2 2 }
 
 @media (max-width: 52rem) {
   .eye { grid-template: "header" "chart" "findings" / minmax(0, 1fr) }

@@ -14,10 +14,12 @@ table Source | label: Str    | part: Part? {
 }
 
 table finding(habit: Habit) -> Str {
-  :unknown   => "Too early to say"
-  :mixed     => "No clear habit"
-  :squeezes  => "You squeeze these"
-  :stretches => "You stretch these"
+  :unknown      => "Too early to say"
+  :mixed        => "No clear habit"
+  :leans_narrow => "Leaning narrow, but it may be luck"
+  :leans_wide   => "Leaning wide, but it may be luck"
+  :squeezes     => "You squeeze these"
+  :stretches    => "You stretch these"
 }
 
 pub view YourEye(hubs: [Hub]) {

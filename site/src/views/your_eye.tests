@@ -72,11 +72,11 @@ test "the dots are the latest 200 angles, though the petals count them all" {
   expect dot_at(tab, ".dot:nth-last-of-type(2)") == (-194, 0)
 }
 
-test "habits are named once there's enough to go on" {
+test "leanings are named once there's enough to go on" {
   tab = open_with(List.filled(6, uneven_hub()))
   tab.click("Blades only")
   expect tab.texts(css(".findings strong"))
-    == ["You stretch these", "No clear habit", "No clear habit"]
+    == ["Leaning wide, but it may be luck", "No clear habit", "No clear habit"]
   expect tab.texts(css(".findings li p")) == [
     "Typically +4.0°, with 6 too wide and 0 too narrow.",
     "Typically −1.5°, with 0 too wide and 6 too narrow.",
@@ -86,8 +86,34 @@ test "habits are named once there's enough to go on" {
   for i in 3..6 { tab.store_file("flights/{i}", none) }
   player.save_flights(tab, List.filled(3, saved_hub(3220, blades: "0,760,1460,2150,2860")))
   expect tab.texts(css(".findings strong"))
-    == ["Too early to say", "You squeeze these", "No clear habit"]
+    == ["Too early to say", "Leaning narrow, but it may be luck", "No clear habit"]
   expect tab.is_visible("Measured 3 of the 6 that it takes.")
+}
+
+test "whichever angles are shown, six that are all too wide are a leaning, and nine are a habit" {
+  (early, leaning, habit) =
+    ("Too early to say", "Leaning wide, but it may be luck", "You stretch these")
+  (hubs, expected) = each(
+    (2, [leaning, early, early]),
+    (3, [habit, early, leaning]),
+    (5, [habit, early, habit]),
+    (6, [habit, leaning, habit]),
+    (8, [habit, leaning, habit]),
+    (9, [habit, habit, habit]),
+  )
+
+  // One of this hub's gaps and both of its braces are near upright, and all three are too wide.
+  tab = open_with(
+    List.filled(hubs, saved_hub(3220, blades: "0,760,1460,2150,2870", misses: (40, 4)))
+  )
+  for i, source in ["All angles", "Blades only", "Braces only"] {
+    tab.click(source)
+    expect tab.texts(css(".findings li:first-child strong")) == [expected[i]]
+
+    // A leaning isn't drawn as a habit is.
+    expect tab.attribute(css(".findings li:first-child"), "class")?.contains("stretches")
+      == (expected[i] == habit)
+  }
 }
 
 test "turning a finished hub leaves the flower as it was" {
@@ -108,16 +134,16 @@ test "every petal counts toward its own family, under that family's name" {
     saved_hub(2400, misses: (0, -40)),
   ]
 
-  tab = open_with(round + round + round)
+  tab = open_with(round + round + round + round + round)
   tab.click("Braces only")
   expect figures(tab) == "+2.0° −4.0° 0.0° −4.0° +2.0° −4.0° 0.0° −4.0°"
   expect tab.texts(css(".findings li div > *")) == [
     "Angles near upright",
     "You stretch these",
-    "Typically +2.0°, with 6 too wide and 0 too narrow.",
+    "Typically +2.0°, with 10 too wide and 0 too narrow.",
     "Angles near a diagonal",
     "You squeeze these",
-    "Typically −4.0°, with 0 too wide and 12 too narrow.",
+    "Typically −4.0°, with 0 too wide and 20 too narrow.",
     "Angles near level",
     "No clear habit",
     "Typically 0.0°, with 0 too wide and 0 too narrow.",
