@@ -75,6 +75,11 @@ pub fn go_to(next: Step) {
   @grip = none
 }
 
+pub fn bolt_down() {
+  @build.bolt_down()
+  go_to(:brace(0))
+}
+
 // The hub is logged before it flies, so that leaving in midair loses nothing.
 pub fn finish() {
   // One press logs one flight at most, and no hub takes off from the bench without being logged.

@@ -1,4 +1,4 @@
-import test_tabs { BrowserTab, css, open_tab }
+import test_tabs { BrowserTab, css, open_blank_tab, open_tab }
 import ./player { blade_count, heading, place_blades }
 
 with test_tabs
@@ -52,4 +52,101 @@ test "each tab keeps its own hub" {
   place_blades(second, [100.0, 200.0])
   first.reload()
   expect blade_count(first) == 2 and blade_count(second) == 3 and blade_count(open_tab("/")) == 1
+}
+
+const nine: List<F64> = [320.0, 40.0, 280.0, 80.0, 240.0, 120.0, 200.0, 160.0]
+
+// Where each blade but the red one lies, in the order that they were placed.
+fn placed(tab: BrowserTab) -> List<F64> {
+  List.filled_by(
+    blade_count(tab) - 1,
+    i => player.offset(tab, ".turntable .blade:nth-of-type({i + 2})"),
+  )
+}
+
+fn open_with_four_aside() -> BrowserTab {
+  tab = open_tab("/")
+  tab.click("9 blades")
+  place_blades(tab, nine)
+  tab.click("5 blades")
+  tab
+}
+
+fn finish_hub(tab: BrowserTab) {
+  player.build_hub(tab, [])
+  tab.click("Skip to the report")
+}
+
+test "blades that were set aside come back, earliest first, even after a reload" {
+  tab = open_with_four_aside()
+  expect placed(tab) == [320.0, 40.0, 280.0, 80.0] and tab.count(css(".helicopter .blade")) == 5
+  tab.click("7 blades")
+  expect placed(tab) == [320.0, 40.0, 280.0, 80.0, 240.0, 120.0]
+  tab.reload()
+  tab.click("9 blades")
+  expect placed(tab) == nine
+  finish_hub(tab)
+  expect tab.texts(css(".gap .size")) == List.filled(9, "40.0°")
+}
+
+test "picking a blade, or trying to add one that doesn't fit, forgets nothing" {
+  tab = open_with_four_aside()
+  for key in ["n", "a"] { tab.press(key) }
+  expect player.selected_offset(tab) == 280.0
+
+  // The pointer slides along the blade that it holds, which doesn't turn it.
+  player.point(tab, heading(tab) + 43.0)
+  tab.pointer_down()
+  player.point(tab, heading(tab) + 43.0, radius: 250.0)
+  tab.pointer_up()
+  expect player.selected_offset(tab) == 40.0
+  tab.click("9 blades")
+  expect placed(tab) == nine
+}
+
+type Change = nudge | nudge_and_back | drag | remove | remove_and_add | bolt_down
+
+test "changing a blade, or bolting them down, forgets those that were set aside" {
+  set_time_limit(120s)
+  tab = open_with_four_aside()
+  change = Change.all[each(0..6)]
+  match change {
+    :nudge => tab.click("Nudge clockwise")
+    :nudge_and_back => for key in ["right", "left"] { tab.press(key) }
+    :drag => player.drag(tab, heading(tab) + 80.0, heading(tab) + 100.0)
+    :remove => tab.click("Remove")
+    :remove_and_add => {
+      tab.click("Remove")
+      place_blades(tab, [80.0])
+    }
+    :bolt_down => for button in ["Bolt them down", "Back"] { tab.click(button) }
+  }
+
+  left_on = placed(tab)
+  tab.reload()
+  tab.click("9 blades")
+  expect placed(tab) == left_on
+  expect tab.is_visible(if change == :remove { "5 blades to go." } else { "4 blades to go." })
+}
+
+test "blades that were set aside don't count, and aren't handed on to the next hub" {
+  tab = open_with_four_aside()
+  finish_hub(tab)
+  expect tab.is_visible("40.0° + 40.0° + 200.0° + 40.0° + 40.0° = 360.0°")
+  expect tab.texts(css("tbody td:nth-child(2)")) == ["5"]
+  expect tab.texts(css(".flower .total")) == ["7"]
+  tab.click("Build another hub")
+  tab.click("9 blades")
+  expect blade_count(tab) == 1 and tab.is_visible("8 blades to go.")
+}
+
+test "a hub that an earlier version left half built comes back" {
+  braces = `[{"root":520,"requested":450,"opening":50},{"root":2200,"requested":1400,"opening":50}]`
+  saved = `{"heading":2626,"blade_count":7,"loose":[3200,400,2800,800,2400],"braces":` + braces
+  tab = open_blank_tab()
+  tab.store(:session, "bench", `{"build":` + saved + `}}`)
+  tab.visit("/")
+  expect heading(tab) == 262.6 and placed(tab) == nine[..5] and tab.is_visible("1 blade to go.")
+  for button in ["5 blades", "7 blades"] { tab.click(button) }
+  expect placed(tab) == nine[..5]
 }

@@ -15,14 +15,22 @@ pub const reach = 12 * degree
 pub type BraceIndex = Int where 0 <= it < braces_per_hub
 
 // The first blade is fixed at `heading`. `loose` has the others, in the order that they were added,
-// and measured from the first.
+// and measured from the first. `aside` goes on from there, with those that no longer fit.
 pub type Build {
   pub readonly heading: Angle,
   pub readonly blade_count: BladeCount,
   pub readonly loose: List<Angle>,
   pub readonly braces: List<Brace>,
+  aside: List<Angle> = [],
 }
   claim @loose.size < @blade_count and @braces.size == braces_per_hub
+  // No blade stays aside while there's room for it.
+  claim @aside.is_empty() or @loose.size == @blade_count - 1
+  // Adding, moving or removing a blade forgets those that were set aside, and leaving the blades as
+  // they were forgets nothing.
+  claim every method except [set_blade_count, bolt_down] {
+    if @loose == old @loose { @aside == old @aside } else { @aside.is_empty() }
+  }
   // Nothing that the player does can turn the hub from the way that it was dealt, or change what a
   // brace asks for.
   claim every method {
@@ -43,10 +51,33 @@ pub fn Build.bearing(self, offset: Angle) -> Angle { wrap(@heading + offset) }
 pub fn Build.offset(self, bearing: Angle) -> Angle { wrap(bearing - @heading) }
 pub fn Build.blades_left(self) -> Int { @blade_count - 1 - @loose.size }
 
-// If there are now too many blades, the latest come off.
+// If there are now too many blades, the latest are set aside. If there's room, they come back.
 pub fn Build.set_blade_count(edit self, count: BladeCount) {
-  @loose.truncate(count - 1)
+  // No blade is lost, moved or put out of order. With the type's claims, that decides which are on.
+  claim @blade_count == count and @loose + @aside == old @loose + old @aside
+
+  placed = @loose + @aside
+  fitting = min(placed.size, count - 1)
+  @loose = placed[..fitting]
+  @aside = placed[fitting..]
   @blade_count = count
+}
+
+// Changing the number of blades and changing it back leaves every blade where it was.
+pub proof fn changing_back_undoes_it(build: Build, count: BladeCount) {
+  claim with_count(with_count(build, count), build.blade_count) == build
+}
+
+fn with_count(build: Build, count: BladeCount) -> Build {
+  var changed = copy build
+  changed.set_blade_count(count)
+  changed
+}
+
+pub fn Build.bolt_down(edit self) {
+  claim @aside.is_empty() and @loose == old @loose
+
+  @aside.clear()
 }
 
 // Returns the new blade's index, or none if they're all on.
@@ -56,8 +87,17 @@ pub fn Build.add_blade(edit self, offset: Angle) -> Int? {
   @loose.size - 1
 }
 
-pub fn Build.move_blade(edit self, index: Int, offset: Angle) { @loose[index] = offset }
-pub fn Build.remove_blade(edit self, index: Int) { _ = @loose.remove(index) }
+pub fn Build.move_blade(edit self, index: Int, offset: Angle) {
+  // A pointer that holds a blade can stir without turning it.
+  if @loose[index] == offset { return }
+  @loose[index] = offset
+  @aside.clear()
+}
+
+pub fn Build.remove_blade(edit self, index: Int) {
+  _ = @loose.remove(index)
+  @aside.clear()
+}
 
 // The blade that a press at `offset` takes hold of. It has to be within reach, unless they're all
 // on and the press isn't on the first.
@@ -120,7 +160,7 @@ pub fn Build.is_brace_open(self, index: BraceIndex) -> Bool { @braces[index].ope
 
 // It's none until every part is ready.
 pub fn Build.finish(self) -> Hub? {
-  // What's marked is just what was built.
+  // What's marked is just what was built, without any blade that's set aside.
   claim if result is some(hub) {
     hub.heading == @heading
       and hub.braces == @braces

@@ -11,12 +11,47 @@ test "a hub takes no more blades than it has room for" {
   expect build.add_blade(3200) is none and build.blades_left() == 0
 }
 
-test "choosing fewer blades takes off the latest, and choosing more keeps them all" {
+test "choosing fewer blades takes off the latest, and choosing more puts them back" {
   var build = build_with([3000, 500, 1000, 1500, 2000, 2500], count: 7)
   build.set_blade_count(5)
   expect build.loose == [3000, 500, 1000, 1500]
   build.set_blade_count(9)
-  expect build.loose == [3000, 500, 1000, 1500] and build.blades_left() == 4
+  expect build.loose == [3000, 500, 1000, 1500, 2000, 2500] and build.blades_left() == 2
+}
+
+type Deed = choose(BladeCount) | add(Angle) | move(u8, Angle) | hold(u8) | remove(u8) | bolt_down
+
+test "the blades that are on agree with a plain pile of spares" (deeds: List<Deed>) {
+  var on: List<Angle> = [3200, 400, 2800, 800, 2400, 1200, 2000, 1600], room = 8
+  var build = build_with(on, count: 9), spares = List<Angle>()
+  for deed in deeds {
+    before = copy on
+    match deed {
+      :choose(count) => {
+        build.set_blade_count(count)
+        room = count - 1
+        while on.size > room { spares.push(on.remove(on.size - 1)) }
+        while on.size < room and spares.pop() is some(spare) { on.push(spare) }
+      }
+      :add(offset) => {
+        _ = build.add_blade(offset)
+        if on.size < room { on.push(offset) }
+      }
+      :move(index, offset) => if index < on.size {
+        build.move_blade(index, offset)
+        on[index] = offset
+      }
+      :hold(index) => if index < on.size { build.move_blade(index, on[index]) }
+      :remove(index) => if index < on.size {
+        build.remove_blade(index)
+        on.remove(index)
+      }
+      :bolt_down => build.bolt_down()
+    }
+
+    if deed == :bolt_down or (deed is not :choose(_) and on != before) { spares.clear() }
+    expect build.loose == on and build.aside == spares.reversed()
+  }
 }
 
 test "a press takes a blade that's within reach, or the nearest once they're all on" {
