@@ -40,8 +40,16 @@ pub live has_left_some_out = @flights.is_unavailable
   or @old_list.value.has_damage
 
 pub fn record(hub: Hub) {
-  @flights.set(page.uuid(), next_entry(@flights.all.values(), hub))
+  // However many flights there are, it saves this one, and can't remove or change another.
+  claim never uses Storage except [save_new]
+  claim save_new.calls.size == 1
+  claim before save_new(entry) { entry.hub == hub }
+
+  save_new(next_entry(@flights.all.values(), hub))
 }
+
+// No claim can tell the records' `set` from their `remove`, so this must do nothing else.
+fn save_new(entry: Entry) { @flights.set(page.uuid(), entry) }
 
 pub fn clear() {
   for key in @flights.all.keys() + @flights.unreadable { @flights.remove(key) }

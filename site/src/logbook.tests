@@ -72,17 +72,17 @@ test "a hub is saved once, as it lay on the bench, however it's turned afterward
 }
 
 test "a long logbook all counts toward the next start, and keeps every hub when one is added" {
-  set_time_limit(120s)
+  set_time_limit(240s)
 
   // The latest hub started down-left, and only the earliest ones show that it's still behind.
   others: List<Int> = [0, 450, 900, 1350, 1800, 2700, 3150]
-  headings = others + others + List.filled_by(320, i => i % 8 * 450) + [2250]
+  headings = others + others + List.filled_by(585, i => i % 8 * 450) + [2250]
   tab = open_with(headings.map(at => saved_hub(at)))
   expect eighth(tab) == 5
-  (earlier, built_at) = (List.filled_by(335, i => tab.stored_file("flights/{i}")), heading(tab))
+  (earlier, built_at) = (List.filled_by(600, i => tab.stored_file("flights/{i}")), heading(tab))
   build_by_keys(tab)
   tab.reload()
-  expect hubs_flown(tab) == "336" and listed(tab).last() == built_at
+  expect hubs_flown(tab) == "601" and listed(tab).last() == built_at
   for i, file in earlier {
     expect file is not none and tab.stored_file("flights/{i}") == file
   }
