@@ -25,7 +25,7 @@ Below the workshop, a flower shows which directions you squeeze or stretch, and 
 | The flight wobbles by the combined imbalance. | Given the imbalance in grams, the wobble is as below. It's zero just when they are, and more grams always make more of it. It rattles just when evenness or the braces lost a point. A flight keeps its hub's wobble and rattle from start to end. | Adding the pulls up into grams, which is compared with a second formula, and that the helicopter swings by that wobble. Both use sines, which the prover can't follow. |
 | The flower shows what you squeeze or stretch. | Each gap and each brace of each hub makes just one reading, where its middle faced, which is positive if it was too wide and negative if too narrow. A hub with a perfect mark has no errors. A petal's counts and median are those of the readings in its direction, and likewise for upright, diagonal and level. Each of those three is graded by its lead, just as below, so none gets a habit on less than 3√n. If all of its angles lean one way, six are at least a leaning, and nine are a habit. The median under a habit or a leaning never points the other way. The dots are the latest 200 readings. | The words for each grade, showing only blades or braces, the directions' names, and the drawing. |
 | Choosing fewer blades can be undone. | Changing the number of blades loses none, moves none and keeps their order, and as many are on as fit. Changing it back leaves the hub just as it was. Adding, moving or removing a blade forgets those that were set aside, as does bolting down, and an action that leaves the blades as they were forgets nothing. A finished hub has none of them. | That the page's controls take those actions, that blades which are set aside outlast a reload and aren't drawn, and that a hub from an earlier version comes back. |
-| The logbook keeps every flight until you clear it. | The page asks to clear it only after a yes in a dialog. It asks to add a hub only when that's finished, just as it was finished, once for each press, and before it takes off. However many flights there are, adding one asks for exactly one new record, of that hub, and uses the browser's storage in no other way. So `record` can't remove or change a flight. A new entry is numbered above those that it's given, and sorting entries puts them in that order and loses none. A best mark is the highest among the hubs with that many blades. | That the one line which saves the new record, `save_new`, keeps the others, that no other code in logbook.stet but clearing removes one, and that they're all read back. Those are checked with up to 600 flights saved. That a finished hub can't be finished again. The rows that are listed. |
+| The logbook keeps every flight until you clear it. | The page asks to clear it only after a yes in a dialog. It asks to add a hub only when that's finished, just as it was finished, once for each press, and before it takes off. However many flights there are, adding one calls `save_new` exactly once, with that hub, and uses the browser's storage in no other way. So no other line of `record` can remove or change a flight. A new entry is numbered above those that it's given, and sorting entries puts them in that order and loses none. A best mark is the highest among the hubs with that many blades. | That `save_new`, which is one line, adds a flight and keeps the others, that no other code in logbook.stet but clearing removes one, and that they're all read back. Those are checked with up to 600 flights saved. That a finished hub can't be finished again. The rows that are listed. |
 
 It's also proved that a press takes hold of no blade but the nearest, and that one on the red blade takes none that's more than 12° away. Marking a hub and working out its shake never panic. The other proofs about values cover calls that return, and no proof covers what a view draws. Those on clearing and adding to the logbook rely on Stet's experimental model of a page. The compiler lets only logbook.stet and bench.stet use the browser's storage.
 
