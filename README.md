@@ -7,7 +7,7 @@ An inventor is building a helicopter out of ceiling fans, and has lost the protr
 3. **Fly through the hoops,** with the pointer or the up and down keys, or skip the flight.
 4. **Read the report,** which measures every gap. Drag the hub to see the same gaps another way up.
 
-Below the workshop, a flower shows which directions you squeeze or stretch, and a logbook lists your flights. They're kept in your browser. The Keys button lists the keyboard's shortcuts.
+Below the workshop, a flower shows which directions you squeeze or stretch, a chart shows whether you're improving, and a logbook lists your flights and opens any of them again. They're kept in your browser. The Keys button lists the keyboard's shortcuts.
 
     stet run --watch                 # serves it at http://127.0.0.1:8080
     stet prove --thorough
@@ -44,6 +44,16 @@ Page tests read the figures and drawings back, and try the mouse, touch, keys, a
 - **A habit is named only when it's sure.** In a family of n angles, one side's lead is the number that lean that way, less all the others, exact ones included. Under six angles, it's "Too early to say". A lead of 3√n or more is a habit, "You stretch these" or "You squeeze these", which takes at least nine angles. Otherwise a lead of 2√n or more is "Leaning wide, but it may be luck" or "Leaning narrow, but it may be luck", and is drawn more faintly. Anything less is "No clear habit". That goes for all three choices of angles to show.
 - **"Least tested" goes by the way that the first blade points,** over all numbers of blades together. The petals' counts only break ties.
 - **Among equally tested starts,** the one whose gaps would face the least measured petals wins, going by the number of blades that was chosen when it was dealt. The braces face the two directions that have had the fewest braces. Each leans at random within its direction. If another tab flies a hub, this tab's is dealt again, unless you've added a blade to it.
+
+## Looking back
+
+Looking back changes nothing: not the logbook, a mark, the flower's readings or the hub on the bench. New hubs are dealt from the whole logbook. A reload goes back to the bench, and the choices below start afresh, as do "Latest 20" and the chart's once the logbook is cleared.
+
+- **With more than 20 flights, the flower offers "All hubs" and "Latest 20".** "Latest 20" draws it from the last 20 flights, whatever their blades, and outlines the earlier flights' petals wherever they measured something. Each finding has a second grade: "Lately", of the last 20, under "All hubs", and "Before", of all the others, under "Latest 20". All of it follows the choice of angles to show.
+- **"Your progress" has a dot for each flight with the chosen number of blades,** which follows your latest flight until you choose. It shows Mark, Evenness, Balance or Braces. The scale runs up to 100, from the multiple of 20 that's at or below the lowest dot, and from 80 at most. Past 50 flights, the first ten and the latest ten each keep a fifth of the width, and those between are packed closer.
+- **Its verdict takes 20 such flights.** Each of the first ten is paired with each of the latest ten. It's "You've improved" if the later mark is higher in at least 85 of those 100 pairs, "You've slipped" if it's lower in at least 85, and otherwise "No clear change". Equal marks count for neither. Each ten's median is halfway between its middle two marks, and isn't rounded.
+- **A logbook row opens that flight's report,** with its number and the hub lying as it was built. Hoops aren't logged, so it gives them only once you've flown it again.
+- **"Back to the bench" brings back the hub that was there,** at the same step. If the row was opened from a new hub's flight or report, it deals the next hub. An old flight closes in the same way when it's no longer in the logbook, as when any tab clears that. A bare hub is still dealt again if another tab flies one meanwhile.
 
 ## The code
 
