@@ -10,6 +10,10 @@
 .petal .vein { fill: none; stroke-opacity: 0.2; stroke-width: 0.7; stroke-linecap: round }
 .untested path { fill: none; stroke-opacity: 0.45 }
 
+.earlier { fill: none; stroke: light-dark(#6b34b0, #b98cff); stroke-width: 2.5; vector-effect: non-scaling-stroke }
+.key { display: flex; align-items: center; justify-content: center; gap: 0.5rem; margin: 0.5rem 0 0; color: var(--muted-foreground); font-size: 0.875rem }
+.key svg { flex: none; width: 2.2rem }
+
 .figure { fill: var(--ink); font-size: 24px; font-weight: 700 }
 .count { fill: var(--muted-foreground); font-size: 17px }
 .heart { fill: #5b3a1e; stroke: var(--brass); stroke-width: 5 }

@@ -16,10 +16,17 @@ fn radius_of(error: Int) -> F64 {
   true_radius + radius_per_degree * in_degrees(error).clamp(-largest_degrees, largest_degrees)
 }
 
-pub view FlowerChart(all: [Reading]) {
+// It points up, and is 100 long.
+const petal_shape = "M 0 0 C -10 -26 -27 -52 -25 -72 C -23 -90 -9 -97 0 -100 C 9 -97 23 -90 25 -72 C 27 -52 10 -26 0 0 Z"
+
+fn scale_for(error: Int) -> Text { "scale({(radius_of(error) / 100.0).to_fixed(3)})" }
+
+// The petals of the `earlier` readings are outlined over the others.
+pub view FlowerChart(all: [Reading], earlier: [Reading]) {
   <svg class="flower" viewBox="-350 -332 700 668" role="group" aria-label="Your flower">
     <circle class="bed" r={true_radius + radius_per_degree * largest_degrees}/>
     for direction in Direction.all { <Petal all={all} direction={direction}/> }
+    for direction in Direction.all { <Outline earlier={earlier} direction={direction}/> }
     <circle class="true-ring" r={true_radius}/>
     for i, reading in flower.dots(all) key i {
       dot = polar(reading.bearing, radius_of(reading.error))
@@ -50,12 +57,36 @@ view Petal(all: [Reading], direction: Direction) {
     aria-label="Facing {direction.label}: {@figure}, from {@count}"
   >
     <g transform={rotation(direction.center)}>
-      <g class="length" transform="scale({(radius_of(@error) / 100.0).to_fixed(3)})">
-        <path d="M 0 0 C -10 -26 -27 -52 -25 -72 C -23 -90 -9 -97 0 -100 C 9 -97 23 -90 25 -72 C 27 -52 10 -26 0 0 Z"/>
+      <g class="length" transform={scale_for(@error)}>
+        <path d={petal_shape}/>
         <path class="vein" d="M 0 -20 V -84 M -2 -24 Q -10 -50 -12 -74 M 2 -24 Q 10 -50 12 -74"/>
       </g>
     </g>
     <text class="figure" x={@label.x} y={@label.y}>{@figure}</text>
     <text class="count" x={@label.x} y={@label.y + 21.0}>{@count}</text>
   </g>
+}
+
+view Outline(earlier: [Reading], direction: Direction) {
+  live tally = flower.petal(earlier, direction)
+  live count = @tally.count.with_noun("angle", "angles")
+
+  if @tally.typical is some(error) {
+    <path
+      class="earlier {direction.name}"
+      d={petal_shape}
+      transform="{rotation(direction.center)} {scale_for(error)}"
+      role="img"
+      aria-label="Before, facing {direction.label}: {signed_text(error)}, from {@count}"
+    />
+  }
+}
+
+pub view OutlineKey(flights: Int) {
+  <p class="key">
+    <svg viewBox="-6 -32 112 64" aria-hidden="true">
+      <path class="earlier" d={petal_shape} transform="rotate(90)"/>
+    </svg>
+    "Purple outlines are the {flights.with_noun("flight", "flights")} before these."
+  </p>
 }

@@ -13,9 +13,12 @@ p { margin: 0.5rem 0 0; color: var(--muted-foreground) }
 .squeezes, .leans_narrow { --ink: var(--squeezed-ink); --fill: var(--squeezed) }
 b, strong { color: var(--ink, var(--foreground)) }
 
+.segmented + .segmented { margin-top: 0.5rem }
+
 ul { margin: 0.25rem 0 0; padding: 0; list-style: none }
 li { display: flex; align-items: center; gap: 0.9rem; margin: 0; padding: 0.7rem 0; border-bottom: 1px dashed var(--rule) }
 li h3, li p { margin: 0; color: var(--muted-foreground); font-size: 0.875rem; font-weight: 400 }
+li .second-grade { color: var(--foreground); font-weight: 600 }
 li svg { flex: none; width: 3rem; fill: var(--rule) }
 .member { fill: var(--fill, var(--muted-foreground)) }
 strong { font: 700 1.15rem var(--font-heading) }

@@ -3,14 +3,21 @@ import ../rules/angles { signed_text }
 import ../rules/directions { Direction, Family }
 import ../rules/flower { Habit, Tally, fewest_for_habit }
 import ../rules/hub { Hub }
-import ../rules/readings { Part }
-import ./flower_chart { FlowerChart }
+import ../rules/lately { recent_flights }
+import ../rules/readings { Part, Reading }
+import ./flower_chart { FlowerChart, OutlineKey }
 import ./shapes { wedge }
 
 table Source | label: Str    | part: Part? {
   both       | "All angles"  | none
   gaps       | "Blades only" | :gap
   braces     | "Braces only" | :brace
+}
+
+// Each finding has a second grade, from other flights, and `aside` introduces it.
+table Span | label: Str                | aside: Str {
+  all_hubs | "All hubs"                | "Lately"
+  latest   | "Latest {recent_flights}" | "Before"
 }
 
 table finding(habit: Habit) -> Str {
@@ -22,10 +29,26 @@ table finding(habit: Habit) -> Str {
   :stretches    => "You stretch these"
 }
 
+fn Source.readings_of(self, hubs: [Hub]) -> List<Reading> {
+  readings.of_hubs(hubs).filter(it => @part is none or @part == it.part)
+}
+
 pub view YourEye(hubs: [Hub]) {
   var source = Source.both
-  live measured = readings.of_hubs(hubs)
-  live shown = @measured.filter(it => @source.part is none or @source.part == it.part)
+  var span = Span.all_hubs
+  live eras = lately.eras(hubs)
+  live has_earlier = not @eras.before.is_empty()
+  live earlier = @source.readings_of(@eras.before)
+  live recent = @source.readings_of(@eras.lately)
+  live shown = if @span == :latest { @recent } else { @earlier + @recent }
+  live compared = if @span == :latest { @earlier } else { @recent }
+
+  // A cleared logbook that fills up again starts on all hubs, as a new one does.
+  task forget_the_span {
+    run while not @has_earlier
+
+    @span = :all_hubs
+  }
 
   <section class="sheet eye" aria-labelledby="your-eye">
     <header>
@@ -38,8 +61,18 @@ pub view YourEye(hubs: [Hub]) {
         " them. The dots are your latest angles."
       </p>
     </header>
-    <div class="chart"><FlowerChart all={@shown}/></div>
+    <div class="chart">
+      <FlowerChart all={@shown} earlier={if @span == :latest { @earlier } else { [] }}/>
+      if @span == :latest { <OutlineKey flights={@eras.before.size}/> }
+    </div>
     <div class="findings">
+      if @has_earlier {
+        <div class="segmented" role="group" aria-label="Hubs to show">
+          for choice in Span.all {
+            <button aria-pressed={choice == @span} on.click={@span = choice}>{choice.label}</button>
+          }
+        </div>
+      }
       <div class="segmented" role="group" aria-label="Angles to show">
         for choice in Source.all {
           <button aria-pressed={choice == @source} on.click={@source = choice}>
@@ -49,7 +82,13 @@ pub view YourEye(hubs: [Hub]) {
       </div>
       <ul>
         for family in Family.all {
-          <Finding family={family} tally={flower.family(@shown, family)}/>
+          <Finding family={family} tally={flower.family(@shown, family)}>
+            if @has_earlier {
+              <p class="second-grade">
+                "{@span.aside}: {finding(flower.family(@compared, family).habit())}"
+              </p>
+            }
+          </Finding>
         }
       </ul>
       <p>
@@ -63,7 +102,7 @@ pub view YourEye(hubs: [Hub]) {
   </section>
 }
 
-view Finding(family: Family, tally: Tally) {
+view Finding(family: Family, tally: Tally, children: view()) {
   <li class={tally.habit().name}>
     <svg viewBox="-24 -24 48 48" aria-hidden="true">
       for direction in Direction.all {
@@ -77,6 +116,7 @@ view Finding(family: Family, tally: Tally) {
       <h3>"Angles {family.label}"</h3>
       <strong>{finding(tally.habit())}</strong>
       <p>{evidence(tally)}</p>
+      children()
     </div>
   </li>
 }

@@ -170,3 +170,92 @@ test "flawless hubs of seven blades show no habit" {
     == ["Too early to say", "No clear habit", "No clear habit"]
   expect tab.count(css(".petal.stretched")) == 0
 }
+
+// In these forty hubs, one brace faces up-right and the other down-left.
+fn a_habit_cured() -> BrowserTab {
+  open_with(
+    List.filled(20, saved_hub(0, misses: (40, 40)))
+      + List.filled(20, saved_hub(0, misses: (10, -10)))
+  )
+}
+
+fn total(tab: BrowserTab) -> Text { tab.texts(css(".flower .total")).join("") }
+fn second_grades(tab: BrowserTab) -> List<Text> { tab.texts(css(".second-grade")) }
+
+fn diagonals(tab: BrowserTab) -> List<Text> {
+  tab.texts(css(".findings li:nth-child(2) :is(strong, p)"))
+}
+
+test "a habit that's been cured is still in all the hubs, but not in the latest 20" {
+  tab = a_habit_cured()
+  tab.click("Braces only")
+  expect total(tab) == "80" and tab.count(css(".earlier, .key")) == 0
+  expect diagonals(tab) == [
+    "You stretch these",
+    "Typically +2.5°, with 60 too wide and 20 too narrow.",
+    "Lately: No clear habit",
+  ]
+
+  tab.click("Latest 20")
+  expect total(tab) == "40" and tab.count(css(".dot")) == 40
+  expect figures(tab) == "? +1.0° ? ? ? −1.0° ? ?"
+  expect diagonals(tab) == [
+    "No clear habit",
+    "Typically 0.0°, with 20 too wide and 20 too narrow.",
+    "Before: You stretch these",
+  ]
+
+  expect tab.count(css(".flower .earlier")) == 2
+  expect tab.attribute(css(".earlier.up_right"), "transform") == "rotate(45.0) scale(2.160)"
+  expect tab.attribute(css(".earlier.down_left"), "transform") == "rotate(225.0) scale(2.160)"
+  expect tab.name_of(css(".earlier.up_right")) == "Before, facing up-right: +4.0°, from 20 angles"
+  expect tab.is_visible("Purple outlines are the 20 flights before these.")
+}
+
+test "the outlines and the second grades follow the choice of angles to show" {
+  tab = a_habit_cured()
+  tab.click("Latest 20")
+  tab.click("Blades only")
+  expect total(tab) == "100" and tab.count(css(".flower .earlier")) == 5
+  expect tab.attribute(css(".earlier.up_right"), "transform") == "rotate(45.0) scale(1.720)"
+  expect second_grades(tab) == List.filled(3, "Before: No clear habit")
+  tab.click("All hubs")
+  expect second_grades(tab) == List.filled(3, "Lately: No clear habit")
+  tab.click("Braces only")
+  expect second_grades(tab)
+    == ["Lately: Too early to say", "Lately: No clear habit", "Lately: Too early to say"]
+}
+
+test "the 21st flight brings the choice, and leaves only the first out of the latest 20" {
+  // Only the first hub's braces miss.
+  tab = open_with([saved_hub(0, misses: (30, 30))] + List.filled(19, saved_hub(0)))
+  expect not tab.is_visible("Latest 20") and second_grades(tab).is_empty()
+  build_by_keys(tab)
+  expect tab.attribute("All hubs", "aria-pressed") == "true" and total(tab) == "147"
+  tab.click("Latest 20")
+  expect total(tab) == "140" and second_grades(tab) == List.filled(3, "Before: Too early to say")
+  tab.click("Braces only")
+  expect tab.name_of(css(".earlier.up_right")) == "Before, facing up-right: +3.0°, from 1 angle"
+}
+
+test "the latest 20 are counted in flights, whatever their blades" {
+  nine = saved_hub(0, blades: "0,400,800,1200,1600,2000,2400,2800,3200")
+  tab = open_with(List.filled(3, saved_hub(0)) + List.filled(19, nine))
+  tab.click("Latest 20")
+  expect total(tab) == "216" and tab.count(css(".dot")) == 200
+}
+
+test "the flower starts on all hubs again after a reload, or once the logbook has been cleared" {
+  hubs = List.filled(21, saved_hub(0))
+  tab = open_with(hubs)
+  tab.click("Latest 20")
+  if each(false, true) {
+    tab.reload()
+  } else {
+    for button in ["Clear the logbook", "Clear it"] { tab.click(button) }
+    expect not tab.is_visible("Latest 20") and tab.count(css(".key, .second-grade")) == 0
+    player.save_flights(tab, hubs)
+  }
+
+  expect tab.attribute("All hubs", "aria-pressed") == "true" and total(tab) == "147"
+}
