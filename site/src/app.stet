@@ -12,6 +12,7 @@ import ./views/flight_log { FlightLog }
 import ./views/flight_step { FlightStep }
 import ./views/report { Report }
 import ./views/your_eye { YourEye }
+import ./views/your_progress { YourProgress }
 import ./workshop
 
 // The logbook is cleared only after a yes.
@@ -44,7 +45,10 @@ view Page() {
       <p class="alert warning" role="status">"Some flights couldn't be read, and are left out."</p>
     }
     if workshop.step != :waiting { <YourEye hubs={logbook.hubs}/> }
-    if not logbook.hubs.is_empty() { <FlightLog hubs={logbook.hubs}/> }
+    if logbook.hubs.last() is some(latest) {
+      <YourProgress hubs={logbook.hubs} usual={latest.blade_count()}/>
+      <FlightLog hubs={logbook.hubs}/>
+    }
     <dialog.ConfirmDialog/>
   </main>
 }

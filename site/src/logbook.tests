@@ -1,5 +1,5 @@
 import test_tabs { BrowserTab, css, open_blank_tab, open_tab }
-import ./player { build_by_keys, heading, open_with, saved_hub }
+import ./player { build_by_keys, heading, open_with, open_with_old_list, saved_hub }
 
 with test_tabs
 
@@ -14,14 +14,6 @@ fn hubs_flown(tab: BrowserTab) -> Text { tab.texts(css(".stats dd")).first() els
 fn listed(tab: BrowserTab) -> List<F64> {
   rows = List.filled_by(tab.count(css(".hub")), i => i + 1).reversed()
   rows.map(row => player.bearing(tab, "tbody tr:nth-child({row}) path.first"))
-}
-
-// Opens the page in a browser where an earlier version of it saved these hubs.
-fn open_with_old_list(hubs: [Text]) -> BrowserTab {
-  tab = open_blank_tab()
-  tab.store(:local, "logbook", `{"hubs":[` + hubs.join(",") + `]}`)
-  tab.visit("/")
-  tab
 }
 
 test "eight hubs start in eight directions, even with reloads between them" {

@@ -1,6 +1,6 @@
 // A player for the page's tests, who sees only what's drawn. Angles here are in degrees.
 import json
-import test_tabs { BrowserTab, css, open_tab }
+import test_tabs { BrowserTab, css, open_blank_tab, open_tab }
 
 // The bearing of a part, from its transform, which is "rotate(DEGREES)".
 pub fn bearing(tab: BrowserTab, selector: Str) -> F64 {
@@ -90,6 +90,14 @@ pub fn open_with(hubs: [Text]) -> BrowserTab {
   tab = open_tab("/")
   save_flights(tab, hubs)
   tab.reload()
+  tab
+}
+
+// Opens the page in a browser where an earlier version of it saved these hubs.
+pub fn open_with_old_list(hubs: [Text]) -> BrowserTab {
+  tab = open_blank_tab()
+  tab.store(:local, "logbook", `{"hubs":[` + hubs.join(",") + `]}`)
+  tab.visit("/")
   tab
 }
 
