@@ -54,6 +54,7 @@ main { max-width: 76rem; margin: 0 auto; padding: 1rem clamp(0.75rem, 3vw, 2rem)
   min-height: clamp(32rem, 100svh - 8rem, 48rem);
   padding: 0;
   overflow: hidden;
+  scroll-margin-top: 0.75rem;
 }
 
 .stage {

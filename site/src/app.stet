@@ -32,13 +32,13 @@ claim never uses Storage.set except [logbook.clear, bench.keep, Storage.set_file
 view Page() {
   <main on.keydown={keys.press(event)}>
     <Masthead/>
-    <section class="sheet workshop" aria-label="Workshop">
+    <section id="workshop" class="sheet workshop" aria-label="Workshop">
       match workshop.step {
         :waiting => {}
         :blades => <BladeStep build={workshop.build}/>
         :brace(index) => <BraceStep key={index} build={workshop.build} index={index}/>
         :flying(hub) => if pilot.flight is some(flight) { <FlightStep hub={hub} flight={flight}/> }
-        :report(hub) => <Report hub={hub}/>
+        :report(hub) => <Report hub={hub} old_number={workshop.old_flight_number}/>
       }
     </section>
     if logbook.has_left_some_out {

@@ -18,6 +18,8 @@ pub fn board(hub: Hub) {
   @wake = Wake {}
 }
 
+pub fn forget_flight() { @flight = none }
+
 // Returns once the craft has landed.
 pub fn fly() {
   var last_frame = await Window.next_frame()

@@ -18,12 +18,20 @@ data Grip { pointer: Int, slip: Int }
 // The bench is `waiting` until the logbook has been read, since the deal depends on that.
 pub type Step = waiting | blades | brace(BraceIndex) | flying(Hub) | report(Hub)
 
+// A flight that's been opened from the logbook. `left_at` is the step that it interrupted.
+data OldFlight { number: Int, hub: Hub, left_at: Step }
+
 pub var step = Step.waiting
 pub var build = deal(usual_blade_count())
 
 // This is an index into the build's loose blades.
 pub var selected: Int? = none
 var grip: Grip? = none
+
+// While there's one, `step` is its report or its flight, and the build waits as it was left.
+var old_flight: OldFlight? = none
+pub live old_flight_number = @old_flight?.number
+live bench_step = @old_flight?.left_at else @step
 
 // The bearing of the part that a drag or a nudge would move.
 live handle: Angle? = match @step {
@@ -50,14 +58,14 @@ task open_the_bench {
   go_to(if bench.kept?.brace is some(index) { :brace(index) } else { :blades })
 }
 
-live unfinished: Unfinished? = match @step {
+live unfinished: Unfinished? = match @bench_step {
   :blades if not @build.loose.is_empty() => some(Unfinished { build: @build, brace: none })
   :brace(index) => some(Unfinished { build: @build, brace: index })
   else => none
 }
 
 task keep_the_bench {
-  run while @step != :waiting
+  run while @bench_step != :waiting
   restart on @unfinished
 
   bench.keep(@unfinished)
@@ -108,6 +116,17 @@ pub fn start_next_hub() {
   @build = deal(@build.blade_count)
   @selected = none
   go_to(:blades)
+}
+
+pub fn open_old_flight(number: Int, hub: Hub) {
+  @old_flight = OldFlight { number, hub, left_at: @bench_step }
+  pilot.forget_flight()
+  go_to(:report(hub))
+}
+
+pub fn back_to_the_bench() {
+  closed = @old_flight.take() else return
+  if closed.left_at is :flying(_) | :report(_) { start_next_hub() } else { go_to(closed.left_at) }
 }
 
 fn move_handle(bearing: Angle) {

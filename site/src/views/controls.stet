@@ -5,7 +5,7 @@ import ../workshop
 // The heading takes the focus, so that each step is read out and scrolled into view.
 pub view Prompt(title: Str, children: view()) {
   <div class="prompt">
-    <h2 tabindex="-1" autofocus>{title}</h2>
+    <h2 id="prompt" tabindex="-1" autofocus>{title}</h2>
     children()
   </div>
 }

@@ -6,6 +6,7 @@ import ../logbook
 import ../rules/directions { direction_of }
 import ../rules/hub { BladeCount, Hub, blade_counts }
 import ../rules/marks
+import ../workshop
 import ./shapes { rotation }
 
 data Entry {
@@ -62,6 +63,14 @@ action ask_to_clear() {
   }
 }
 
+fn open(number: Int, hub: Hub) {
+  workshop.open_old_flight(number, hub)
+
+  // A report may be showing already, and then its heading won't take the focus by itself.
+  Window.focus("prompt")
+  Window.scroll_to("workshop")
+}
+
 pub view FlightLog(hubs: [Hub]) {
   live entries = List.filled_by(hubs.size, i => entry(i + 1, hubs[i]))
   var query = data_table.Query { page_size: 10 }
@@ -88,7 +97,14 @@ pub view FlightLog(hubs: [Hub]) {
     <data_table.Table table={@table} label="Flights">
       view cell(row, field) {
         if field == "number" and hubs.get(row.number - 1) is some(hub) {
-          <span class="hub"><Thumbnail hub={hub}/>"No. {row.number}"</span>
+          <button
+            class="hub plain row-link"
+            aria-label="Open No. {row.number}"
+            aria-current={if workshop.old_flight_number == row.number { "true" } else { none }}
+            on.click={open(row.number, hub)}
+          >
+            <Thumbnail hub={hub}/><span>"No. {row.number}"</span>
+          </button>
         } else {
           {@table.cell_text(row, field)}
         }

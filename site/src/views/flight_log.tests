@@ -63,3 +63,21 @@ test "a flight is logged with the mark that its report gives" {
   expect tab.texts(css("tbody td:last-child")) == tab.texts(css(".overall strong"))
   expect tab.count(css(".hub")) == 1
 }
+
+test "a press anywhere on a row opens it and shows the workshop, on any page and any screen" {
+  set_time_limit(120s)
+  tab = open_with(List.filled_by(12, i => saved_hub(i * 100)))
+  tab.resize(each(1280, 340), 700)
+  tab.click("Page 2")
+  for (place, number) in [(1, 2), (2, 1), (2, 1)] {
+    target = css("tbody tr:nth-child({place})")
+    box = tab.bounding_box(target)
+    tab.point_at(target, box.width - 10.0, box.height - 10.0)
+    tab.pointer_down()
+    tab.pointer_up()
+    expect tab.texts(css(".old-flight b, .hub[aria-current]")) == List.filled(2, "No. {number}")
+    expect player.heading(tab) == F64(10 * (number - 1))
+    expect 0.0 <= tab.bounding_box(css(".workshop")).y <= 20.0
+    expect not tab.overflows_horizontally(css("html"))
+  }
+}

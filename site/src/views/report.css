@@ -1,3 +1,5 @@
+.old-flight { margin-top: 0.2rem }
+.old-flight b { color: var(--foreground) }
 .headline { display: flex; align-items: center; justify-content: space-between }
 .landing { margin: 0; font-size: 0.875rem }
 .overall { margin: 0 }

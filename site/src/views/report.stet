@@ -18,10 +18,14 @@ table verdict(overall: Mark) -> Str {
   else    => "Technically, it flew"
 }
 
-pub view Report(hub: Hub) {
+// `old_number` is the flight's number if it was opened from the logbook.
+pub view Report(hub: Hub, old_number: Int?) {
   live marks = marks.marks(hub)
 
   <Prompt title={verdict(@marks.overall)}>
+    if old_number is some(number) {
+      <p class="old-flight"><b>"No. {number}"</b>", from your logbook"</p>
+    }
     <div class="headline">
       <p class="overall"><strong>{@marks.overall}</strong>" out of 100"</p>
       <button class="small" on.click={workshop.take_off(hub)}>"Fly it again"</button>
@@ -54,7 +58,11 @@ pub view Report(hub: Hub) {
       "Drag the hub to turn it. The gaps may look different, but the marks won't change."
     </p>
     <a class="to-flower" href="#your-eye">"See what this did to your flower"</a>
-    <button class="primary" on.click={workshop.start_next_hub()}>"Build another hub"</button>
+    if old_number is none {
+      <button class="primary" on.click={workshop.start_next_hub()}>"Build another hub"</button>
+    } else {
+      <button class="primary" on.click={workshop.back_to_the_bench()}>"Back to the bench"</button>
+    }
   </div>
 }
 
