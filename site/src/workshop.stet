@@ -4,6 +4,7 @@ import ./logbook
 import ./pilot
 import ./rules/angles { Angle, degree, distance, wrap }
 import ./rules/build { BraceIndex, Build, reach }
+import ./rules/entries
 import ./rules/hub { BladeCount, Hub }
 import ./rules/plan
 
@@ -71,10 +72,21 @@ task keep_the_bench {
   bench.keep(@unfinished)
 }
 
-// Another tab may have just tested the direction that this hub was dealt.
-task deal_again_if_untouched {
+task follow_the_logbook {
   restart on logbook.hubs
 
+  if @old_flight is some(opened) {
+    if entries.number_now(logbook.hubs, opened.number, opened.hub) is some(number) {
+      @old_flight = OldFlight { ..opened, number }
+    } else {
+      back_to_the_bench()
+
+      // With no flights, any direction is the least tested, so even a bare hub can come back.
+      if logbook.hubs.is_empty() { return }
+    }
+  }
+
+  // Another tab may have just tested the direction that this hub was dealt.
   if @build.loose.is_empty() { @build = deal(@build.blade_count) }
 }
 

@@ -272,3 +272,51 @@ test "an old report gives hoops only from flying that hub again" {
   player.build_by_keys(tab)
   expect old_number(tab) == "" and tab.is_visible("Build another hub")
 }
+
+fn clear_the_logbook(tab: BrowserTab) {
+  for button in ["Clear the logbook", "Clear it"] { tab.click(button) }
+}
+
+test "clearing the logbook, in any tab, closes an old flight and brings the bench back" {
+  set_time_limit(120s)
+  tab = open_with_twelve()
+  tab.set_frame_rate(2)
+  place_blades(tab, each<List<F64>>([], [70.0, 150.0]))
+  before = on_the_bench(tab)
+  tab.click("Open No. 3")
+  if each(false, true) { tab.click("Fly it again") }
+  clear_the_logbook(if each(false, true) { tab } else { open_tab("/") })
+  expect on_the_bench(tab) == before and not tab.is_visible("Your progress")
+  wait(15s)
+  expect on_the_bench(tab) == before
+}
+
+test "clearing deals the next hub if the old flight was opened from a new hub's report" {
+  tab = open_with_twelve()
+  player.build_by_keys(tab)
+  tab.click("Open No. 13")
+  clear_the_logbook(tab)
+  expect blade_count(tab) == 1 and tab.is_visible("4 blades to go.")
+}
+
+test "an old flight stays open while another tab flies, and a bare hub is dealt again behind it" {
+  // Only down-left is untested, and both tabs are dealt it.
+  tab = player.open_with([0, 450, 900, 1350, 1800, 2700, 3150].map(at => player.saved_hub(at)))
+  dealt = heading(tab)
+  tab.click("Open No. 3")
+  player.build_by_keys(open_tab("/"))
+  expect old_number(tab) == "No. 3" and heading(tab) == 90.0 and hubs_flown(tab) == "8"
+  tab.click("Back to the bench")
+  expect heading(tab) != dealt and blade_count(tab) == 1
+}
+
+test "an old flight's number follows its row, and it closes if another flight takes its place" {
+  tab = player.open_with([player.saved_hub(900)])
+  tab.click("Open No. 1")
+
+  // Another tab saved this at the same moment, and it's listed first.
+  tab.store_file("flights/tied", `{"number":1,"hub":` + player.saved_hub(0) + `}`)
+  expect old_number(tab) == "No. 2" and heading(tab) == 90.0
+  player.save_flights(tab, [player.saved_hub(1800)])
+  expect old_number(tab) == "" and hubs_flown(tab) == "2" and blade_count(tab) == 1
+}
