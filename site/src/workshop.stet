@@ -112,6 +112,9 @@ pub fn finish() {
 }
 
 pub fn take_off(hub: Hub) {
+  claim never uses Storage
+  claim @build == old @build and @old_flight == old @old_flight
+
   pilot.board(hub)
   go_to(:flying(hub))
 }
@@ -131,13 +134,25 @@ pub fn start_next_hub() {
 }
 
 pub fn open_old_flight(number: Int, hub: Hub) {
+  claim never uses Storage
+  claim @build == old @build and @step == :report(hub) and pilot.flight is none
+
+  // However many rows are opened, the way back is to the step before the first.
+  claim @old_flight?.left_at == ((old @old_flight)?.left_at else old @step)
+
   @old_flight = OldFlight { number, hub, left_at: @bench_step }
   pilot.forget_flight()
   go_to(:report(hub))
 }
 
 pub fn back_to_the_bench() {
-  closed = @old_flight.take() else return
+  claim never uses Storage
+  claim if old @old_flight is some(opened) and opened.left_at is :blades | :brace(_) {
+    @build == old @build and @step == opened.left_at
+  }
+
+  closed = @old_flight else return
+  @old_flight = none
   if closed.left_at is :flying(_) | :report(_) { start_next_hub() } else { go_to(closed.left_at) }
 }
 
@@ -152,12 +167,16 @@ fn move_handle(bearing: Angle) {
 }
 
 pub fn nudge(by: Int) {
+  claim if old @step is :flying(_) | :report(_) { @build == old @build }
+
   @grip = none
   if @handle is some(handle) { move_handle(wrap(handle + by)) }
 }
 
 // A second finger is ignored while the first is down.
 pub fn press(pointer: Int, bearing: Angle) {
+  claim if old @step is :flying(_) | :report(_) { @build == old @build }
+
   if @grip is some(grip) and grip.pointer != pointer { return }
   match @step {
     :blades => pick_blade(@build.offset(bearing))
@@ -177,6 +196,8 @@ fn pick_blade(offset: Angle) {
 }
 
 pub fn drag(pointer: Int, bearing: Angle) {
+  claim if old @step is :flying(_) | :report(_) { @build == old @build }
+
   if @grip is some(grip) and grip.pointer == pointer { move_handle(wrap(bearing + grip.slip)) }
 }
 

@@ -20,8 +20,8 @@ pub fn oldest_first(entries: [Entry]) -> List<Entry> {
   entries.sorted_by(entry => (entry.number, entry.hub.heading))
 }
 
-// The place in `hubs`, counting from 1, of a flight that was listed as `number`. It moves if another
-// tab saves a flight that comes before it, and is none once the flight has gone.
+// The place in `hubs`, counting from 1, of a flight that was listed as `number`. It moves if
+// another tab saves a flight that comes before it, and is none once the flight has gone.
 pub fn number_now(hubs: [Hub], number: Int, hub: Hub) -> Int? {
   claim (result is none) == not hubs.has(hub)
   claim if result is some(found) { hubs.get(found - 1) == hub }
