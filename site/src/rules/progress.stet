@@ -82,7 +82,6 @@ fn outdoes(ours: [Mark], theirs: [Mark]) -> Bool {
   proof half_lie_each_side(ours, line)
   proof half_lie_each_side(theirs, line)
   proof low_marks_lose(ours, theirs, line)
-  prove if ours.sorted()[4] <= line { pairs_won(ours, theirs) <= 75 }
   ours.sum(our => Int(theirs.count(their => our > their))) >= convincing_pairs
 }
 
@@ -93,11 +92,8 @@ proof fn half_lie_each_side(ten: [Mark], line: Mark) {
 
   spec sorted = ten.sorted()
   spec (low, high) = (sorted[..5], sorted[5..])
-  prove sorted == low + high
   count_join(low, high, mark => mark <= line)
   count_join(low, high, mark => mark >= line)
-  prove if sorted[4] <= line { low.count(mark => mark <= line) == 5 }
-  prove if sorted[5] >= line { high.count(mark => mark >= line) == 5 }
 }
 
 // If five of their ten marks reach `line`, each of ours that doesn't pass it loses five pairs.
