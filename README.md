@@ -26,8 +26,11 @@ Below the workshop, a flower shows which directions you squeeze or stretch, a ch
 | The flower shows what you squeeze or stretch. | Each gap and each brace of each hub makes just one reading, where its middle faced, which is positive if it was too wide and negative if too narrow. A hub with a perfect mark has no errors. A petal's counts and median are those of the readings in its direction, and likewise for upright, diagonal and level. Each of those three is graded by its lead, just as below, so none gets a habit on less than 3√n. If all of its angles lean one way, six are at least a leaning, and nine are a habit. The median under a habit or a leaning never points the other way. The dots are the latest 200 readings. | The words for each grade, showing only blades or braces, the directions' names, and the drawing. |
 | Choosing fewer blades can be undone. | Changing the number of blades loses none, moves none and keeps their order, and as many are on as fit. Changing it back leaves the hub just as it was. Adding, moving or removing a blade forgets those that were set aside, as does bolting down, and an action that leaves the blades as they were forgets nothing. A finished hub has none of them. | That the page's controls take those actions, that blades which are set aside outlast a reload and aren't drawn, and that a hub from an earlier version comes back. |
 | The logbook keeps every flight until you clear it. | The page asks to clear it only after a yes in a dialog. It asks to add a hub only when that's finished, just as it was finished, once for each press, and before it takes off. However many flights there are, adding one calls `save_new` exactly once, with that hub, and uses the browser's storage in no other way. So no other line of `record` can remove or change a flight. A new entry is numbered above those that it's given, and sorting entries puts them in that order and loses none. A best mark is the highest among the hubs with that many blades. | That `save_new`, which is one line, adds a flight and keeps the others, that no other code in logbook.stet but clearing removes one, and that they're all read back. Those are checked with up to 600 flights saved. That a finished hub can't be finished again. The rows that are listed. |
+| Every flight is in just one of "Lately" and "Before". | The logbook divides into the last 20 flights and all those before them, with none lost, repeated or out of order. | Which of the two each petal, outline and grade is drawn from. |
+| The verdict on progress doesn't mistake luck for learning. | The marks that are judged are those of just the flights with the given number of blades, in order. There's a verdict just when there are 20 or more. It's "improved" just when the later mark is higher in 85 pairs or more, and "slipped" just when it's lower in as many. Each median is halfway between its ten's middle two marks, and under either of those verdicts the medians differ that same way. | That the page passes in the whole logbook and your choices, the words and figures that it prints, and the chart. |
+| Looking back changes nothing. | Opening an old flight, turning it and taking off in it each leave the hub on the bench as it was, with its blades that are set aside. Opening one forgets the last flight's hoops. However many are opened, going back to a hub that was being built returns to the same step, with that hub unchanged. As above, only finishing a hub adds to the logbook, and only a yes clears it. | That a row opens its own flight, that no other key or button reaches the bench meanwhile, and what happens after a reload, a new hub's flight, clearing or another tab's flight. |
 
-It's also proved that a press takes hold of no blade but the nearest, and that one on the red blade takes none that's more than 12° away. Marking a hub and working out its shake never panic. The other proofs about values cover calls that return, and no proof covers what a view draws. Those on clearing and adding to the logbook rely on Stet's experimental model of a page. The compiler lets only logbook.stet and bench.stet use the browser's storage.
+It's also proved that a press takes hold of no blade but the nearest, and that one on the red blade takes none that's more than 12° away. Marking a hub and working out its shake never panic. The other proofs about values cover calls that return, and no proof covers what a view draws. Those on looking back at an old flight, and on clearing and adding to the logbook, rely on Stet's experimental model of a page. The compiler lets only logbook.stet and bench.stet use the browser's storage.
 
 Page tests read the figures and drawings back, and try the mouse, touch, keys, a small screen, a hidden tab, reloads, two tabs, and storage that's damaged or full. Two tabs that save at the same moment, a killed browser, and storage that refuses or never answers have only been tried by hand.
 
@@ -53,10 +56,10 @@ Looking back changes nothing: not the logbook, a mark, the flower's readings or 
 - **"Your progress" has a dot for each flight with the chosen number of blades,** which follows your latest flight until you choose. It shows Mark, Evenness, Balance or Braces. The scale runs up to 100, from the multiple of 20 that's at or below the lowest dot, and from 80 at most. Past 50 flights, the first ten and the latest ten each keep a fifth of the width, and those between are packed closer.
 - **Its verdict takes 20 such flights.** Each of the first ten is paired with each of the latest ten. It's "You've improved" if the later mark is higher in at least 85 of those 100 pairs, "You've slipped" if it's lower in at least 85, and otherwise "No clear change". Equal marks count for neither. Each ten's median is halfway between its middle two marks, and isn't rounded.
 - **A logbook row opens that flight's report,** with its number and the hub lying as it was built. Hoops aren't logged, so it gives them only once you've flown it again.
-- **"Back to the bench" brings back the hub that was there,** at the same step. If the row was opened from a new hub's flight or report, it deals the next hub. An old flight closes in the same way when it's no longer in the logbook, as when any tab clears that. A bare hub is still dealt again if another tab flies one meanwhile.
+- **"Back to the bench" brings back the hub that was there,** at the same step. If the row was opened from a new hub's flight or report, it deals the next hub. An old flight closes in the same way when it's no longer in the logbook, as when any tab clears that. A hub with no blades added is still dealt again if another tab flies one meanwhile.
 
 ## The code
 
 site/src/rules/ has the rules and their claims, with no vars or views. workshop.stet and pilot.stet hold the page's state, logbook.stet and bench.stet keep it in the browser, and site/src/views/ draws it. The claims about what any handler may do are at the top of app.stet. Each file's tests are next to it.
 
-It uses Stet's look, icons, dialog, shortcuts and data_table. It leaves out tabs, so that the flower stays on the same page as the bench; tooltips, since the petals' figures are always printed; gestures, which pans and zooms, where the table needs a bearing from its center; and toasts, since storage gives its own notice of a failed save, and the one about unreadable flights has to stay.
+It uses Stet's look, icons, dialog, shortcuts and data_table. It leaves out tabs, so that the flower stays on the same page as the bench; tooltips, since the petals' figures are always printed; gestures, which pans and zooms, where the table needs a bearing from its center; and toasts, since storage gives its own notice of a failed save, and the one about unreadable flights has to stay. There's no part for charts, so those are drawn by hand.
