@@ -19,8 +19,9 @@ data Grip { pointer: Int, slip: Int }
 // The bench is `waiting` until the logbook has been read, since the deal depends on that.
 pub type Step = waiting | blades | brace(BraceIndex) | flying(Hub) | report(Hub)
 
-// A flight that's been opened from the logbook. `left_at` is the step that it interrupted.
-data OldFlight { number: Int, hub: Hub, left_at: Step }
+// A flight that's been opened from a logbook of `out_of` flights. `left_at` is the step that it
+// interrupted.
+data OldFlight { number: Int, out_of: Int, hub: Hub, left_at: Step }
 
 pub var step = Step.waiting
 pub var build = deal(usual_blade_count())
@@ -74,6 +75,9 @@ task keep_the_bench {
 
 task follow_the_logbook {
   restart on logbook.hubs
+
+  // A logbook that an earlier version began is cleared in two parts, so this waits for the second.
+  if 0 < logbook.hubs.size < (@old_flight?.out_of else 0) { await sleep(1s) }
 
   if @old_flight is some(opened) {
     if entries.number_now(logbook.hubs, opened.number, opened.hub) is some(number) {
@@ -140,7 +144,7 @@ pub fn open_old_flight(number: Int, hub: Hub) {
   // However many rows are opened, the way back is to the step before the first.
   claim @old_flight?.left_at == ((old @old_flight)?.left_at else old @step)
 
-  @old_flight = OldFlight { number, hub, left_at: @bench_step }
+  @old_flight = OldFlight { number, out_of: logbook.hubs.size, hub, left_at: @bench_step }
   pilot.forget_flight()
   go_to(:report(hub))
 }

@@ -291,6 +291,27 @@ test "clearing the logbook, in any tab, closes an old flight and brings the benc
   expect on_the_bench(tab) == before
 }
 
+test "a bare hub comes back from clearing a logbook that an earlier version began" {
+  set_time_limit(120s)
+  tab = player.open_with_old_list([player.saved_hub(0)])
+  player.save_flights(tab, [player.saved_hub(900)])
+  before = on_the_bench(tab)
+  tab.click(each("Open No. 1", "Open No. 2"))
+  clear_the_logbook(if each(false, true) { tab } else { open_tab("/") })
+  expect on_the_bench(tab) == before
+  wait(2s)
+  expect on_the_bench(tab) == before
+}
+
+test "an old flight closes if another tab has cleared the logbook and flown again" {
+  tab = open_with_twelve()
+  tab.click("Open No. 3")
+  for i in 1..12 { tab.store_file("flights/{i}", none) }
+  player.save_flights(tab, [player.saved_hub(1800)])
+  wait(2s)
+  expect old_number(tab) == "" and hubs_flown(tab) == "1" and blade_count(tab) == 1
+}
+
 test "clearing deals the next hub if the old flight was opened from a new hub's report" {
   tab = open_with_twelve()
   player.build_by_keys(tab)
