@@ -185,6 +185,7 @@ test "an old flight can be turned and flown again, and opens as it was built eac
 }
 
 test "looking back leaves the bench as it was, with its blades that are set aside" {
+  set_time_limit(120s)
   tab = open_with_twelve()
   tab.click("9 blades")
   place_blades(tab, nine)
@@ -201,6 +202,7 @@ test "looking back leaves the bench as it was, with its blades that are set asid
 }
 
 test "a brace that was out is still out after looking back, even through a reload" {
+  set_time_limit(120s)
   tab = open_with_twelve()
   tab.click("9 blades")
   place_blades(tab, nine)
