@@ -58,6 +58,14 @@ Looking back changes nothing: not the logbook, a mark, the flower's readings or 
 - **A logbook row opens that flight's report,** with its number and the hub lying as it was built. Hoops aren't logged, so it gives them only once you've flown it again.
 - **"Back to the bench" brings back the hub that was there,** at the same step. If the row was opened from a new hub's flight or report, it deals the next hub. An old flight closes in the same way when it's no longer in the logbook, as when any tab clears that. A hub with no blades added is still dealt again if another tab flies one meanwhile.
 
+## Whole degrees
+
+The report offers "Tenths" and "Whole degrees". It starts on "Tenths", and your choice lasts until you reload, through new hubs, old flights and clearing the logbook. It changes only how the report's angles are written. The marks, the flower and the hub's drawing still go by the tenths, so a gap whose miss reads "0°" may keep its wide or narrow color. No figure is as much as a degree from what was measured.
+
+- **The gaps still total 360°.** Each goes to its nearest degree, and a half goes up, unless those wouldn't total 360°. Then as few as it takes are rounded the other way, starting with those nearest to a half. Among equals, the earlier ones clockwise from the red blade are the ones that go up. So equal gaps can read a degree apart, as a perfect seven's do: 52° + 52° + 51° + 51° + 51° + 52° + 51°. Turning the hub changes none of them.
+- **With five or nine blades, a gap's miss is its figure less 72° or 40°.** With seven, it's the miss from 51.4° that "Tenths" gives, to the nearest degree, and a half goes up: +0.5° reads "+1°", and −0.5° reads "0°". So a perfect seven has no misses, even where a gap reads 52°.
+- **A brace's "Set to" goes to the nearest degree,** and a half goes up. Its miss is that figure less the angle that was asked for.
+
 ## The code
 
 site/src/rules/ has the rules and their claims, with no vars or views. workshop.stet and pilot.stet hold the page's state, logbook.stet and bench.stet keep it in the browser, and site/src/views/ draws it. The claims about what any handler may do are at the top of app.stet. Each file's tests are next to it.
