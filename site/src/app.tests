@@ -17,6 +17,16 @@ test "every step fits a small phone" {
   expect fits(tab)
 }
 
+test "a report of nine blades fits a small phone, in tenths or whole degrees" {
+  hub = saved_hub(0, blades: "0,389,800,1200,1632,2000,2400,2800,3197", misses: (-125, 254))
+  tab = open_with([hub])
+  tab.resize(340, 700)
+  for button in ["Open No. 1", "Whole degrees", "Tenths"] {
+    tab.click(button)
+    expect fits(tab)
+  }
+}
+
 test "each step's heading takes the focus" {
   tab = open_tab("/")
   build_by_keys(tab)

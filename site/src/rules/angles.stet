@@ -1,5 +1,5 @@
-// Angles are whole tenths of a degree, which is just what the page prints. So nothing is rounded
-// between what's measured and what's shown. They run clockwise, and 0 points straight up.
+// Angles are whole tenths of a degree, which is just what the page prints unless it's asked for
+// whole degrees. They run clockwise, and 0 points straight up.
 pub const degree = 10
 pub const half_turn = 180 * degree
 pub const full_turn = 360 * degree
@@ -33,7 +33,8 @@ pub fn toward(right: F64, up: F64) -> Angle {
 pub fn size_text(tenths: Int) -> Text { "{tenths.abs() / degree}.{tenths.abs() % degree}°" }
 
 // Such as "+1.5°" or "−0.3°".
-pub fn signed_text(tenths: Int) -> Text {
-  sign = if tenths > 0 { "+" } else if tenths < 0 { "−" } else { "" }
-  "{sign}{size_text(tenths)}"
+pub fn signed_text(tenths: Int) -> Text { "{sign(tenths)}{size_text(tenths)}" }
+
+pub fn sign(tenths: Int) -> Str {
+  if tenths > 0 { "+" } else if tenths < 0 { "−" } else { "" }
 }

@@ -19,6 +19,18 @@ pub fn Precision.nearest(self, tenths: Int) -> Int {
   (tenths + @step / 2).floor_div(@step) * @step
 }
 
+// Such as "51.4°" or "51°". It leaves out the sign, and rounds nothing.
+pub fn Precision.size_text(self, figure: Int) -> Text {
+  require figure % @step == 0
+
+  if self == :whole { "{figure.abs() / degree}°" } else { angles.size_text(figure) }
+}
+
+// Such as "−0.3°", "+3°" or "0°".
+pub fn Precision.signed_text(self, figure: Int) -> Text {
+  "{angles.sign(figure)}{@size_text(figure)}"
+}
+
 // The gap clockwise of each blade.
 pub fn of_gaps(hub: Hub, precision: Precision) -> List<Figure> {
   spec gaps = hub.gaps()

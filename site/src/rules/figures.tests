@@ -56,3 +56,11 @@ test "a brace's half goes up, whichever way it missed" {
   (opening, size, miss) = each((625, 630, 30), (595, 600, 0), (594, 590, -10), (575, 580, -20))
   expect of_brace(Brace { root: 0, requested: 600, opening }, :whole) == Figure { size, miss }
 }
+
+test "every whole figure is printed exactly, and nothing has no sign" {
+  whole = Precision.whole
+  degrees = each(1..=360)
+  expect whole.size_text(degrees * 10) == "{degrees}°" and whole.signed_text(0) == "0°"
+  expect whole.signed_text(degrees * 10) == "+{degrees}°"
+  expect whole.signed_text(degrees * -10) == "−{degrees}°"
+}

@@ -1,17 +1,19 @@
 // A finished hub, with every gap measured.
-import ../rules/angles { Angle, signed_text, size_text }
+import ../rules/angles { Angle }
 import ../rules/balance
+import ../rules/figures { Figure, Precision }
 import ../rules/hub { Hub }
 import ./parts { Blade, Motor }
 import ./shapes { arc, polar, rotation }
 import ./turntable { Turntable }
 
-pub view MeasuredHub(hub: Hub) {
+// `printed` has a figure for each gap.
+pub view MeasuredHub(hub: Hub, printed: [Figure], precision: Precision) {
   live imbalance = balance.imbalance(hub)
 
   <Turntable label="The finished hub, with its gaps measured">
     for i, gap in hub.gaps() key i {
-      <Gap from={hub.bearing(hub.blades[i])} size={gap} error={hub.gap_error(gap)}/>
+      <Gap from={hub.bearing(hub.blades[i])} size={gap} error={hub.gap_error(gap)} figure={printed[i]} precision={precision}/>
     }
     // The blades are drawn smaller, to leave room for the figures.
     <g transform="scale(0.86)">
@@ -31,7 +33,8 @@ pub view MeasuredHub(hub: Hub) {
   </Turntable>
 }
 
-view Gap(from: Angle, size: Int, error: Int) {
+// It's drawn from `size` and `error`, as it was measured, however its figure is rounded.
+view Gap(from: Angle, size: Int, error: Int, figure: Figure, precision: Precision) {
   live label = polar(from + size / 2, 272.0)
 
   // The band across the gap is thicker for a larger miss, up to 10°.
@@ -39,7 +42,7 @@ view Gap(from: Angle, size: Int, error: Int) {
 
   <g class="gap" class.stretched={error > 0} class.squeezed={error < 0}>
     <path d={arc(from, size, 218.0 - @thickness / 2.0)} stroke-width={@thickness}/>
-    <text class="size" x={@label.x} y={@label.y - 2.0}>{size_text(size)}</text>
-    <text class="error" x={@label.x} y={@label.y + 22.0}>{signed_text(error)}</text>
+    <text class="size" x={@label.x} y={@label.y - 2.0}>{precision.size_text(figure.size)}</text>
+    <text class="error" x={@label.x} y={@label.y + 22.0}>{precision.signed_text(figure.miss)}</text>
   </g>
 }

@@ -5,8 +5,10 @@
 .overall { margin: 0 }
 .overall strong { color: var(--primary-text); font: 700 3.2rem / 1.1 var(--font-heading) }
 
+.precision { display: grid; gap: 0.3rem; text-align: center }
+
 .score h3 { display: flex; justify-content: space-between; font-size: 1rem }
-.score p, .aside { margin: 0; color: var(--muted-foreground); font-size: 0.875rem; line-height: 1.4 }
+.score p, .precision p, .aside { margin: 0; color: var(--muted-foreground); font-size: 0.875rem; line-height: 1.4 }
 .score .gap-sum { color: var(--foreground) }
 .aside { padding-top: 0.6rem; border-top: 1px dashed var(--rule) }
 .to-flower { font-size: 0.875rem }

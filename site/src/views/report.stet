@@ -1,7 +1,8 @@
 // The last step: the hub's marks, and the measurements behind them.
 import ../pilot
-import ../rules/angles { Angle, degree, signed_text, size_text }
+import ../rules/angles { Angle, degree }
 import ../rules/balance
+import ../rules/figures { Figure, Precision }
 import ../rules/hub { Brace, Hub }
 import ../rules/marks { Mark, Marks }
 import ../workshop
@@ -18,9 +19,13 @@ table verdict(overall: Mark) -> Str {
   else    => "Technically, it flew"
 }
 
+// This is outside the view, so that it lasts from one report to the next.
+var precision = Precision.tenths
+
 // `old_number` is the flight's number if it was opened from the logbook.
 pub view Report(hub: Hub, old_number: Int?) {
   live marks = marks.marks(hub)
+  live gaps = figures.of_gaps(hub, @precision)
 
   <Prompt title={verdict(@marks.overall)}>
     if old_number is some(number) {
@@ -35,13 +40,14 @@ pub view Report(hub: Hub, old_number: Int?) {
     }
   </Prompt>
   <div class="stage">
-    <MeasuredHub hub={hub}/>
+    <MeasuredHub hub={hub} printed={@gaps} precision={@precision}/>
   </div>
   <div class="controls">
+    <PrecisionChoice/>
     <Score name="Evenness" mark={@marks.evenness}>
-      <p class="gap-sum">{gap_sum(hub.gaps())}</p>
+      <p class="gap-sum">{gap_sum(@gaps, @precision)}</p>
       <p>
-        "The dashed lines are even, at {size_text(hub.even_gap())} apart. This mark counts double."
+        "The dashed lines are even, at {even_spacing(hub, @precision)} apart. This mark counts double."
       </p>
     </Score>
     <Score name="Balance" mark={@marks.balance}>
@@ -66,6 +72,19 @@ pub view Report(hub: Hub, old_number: Int?) {
   </div>
 }
 
+view PrecisionChoice() {
+  <div class="precision">
+    <div class="segmented" role="group" aria-label="Show angles in">
+      for choice in Precision.all {
+        <button aria-pressed={choice == @precision} on.click={@precision = choice}>
+          {choice.label}
+        </button>
+      }
+    </div>
+    if @precision == :whole { <p>"Marks still count the tenths."</p> }
+  </div>
+}
+
 view Score(name: Str, mark: Mark, children: view()) {
   <div class="score">
     <h3>"{name} " <span>{mark}</span></h3>
@@ -75,8 +94,15 @@ view Score(name: Str, mark: Mark, children: view()) {
 }
 
 // The total is added up from the same numbers that are printed.
-fn gap_sum(gaps: [Int]) -> Text {
-  "{gaps.map(size_text).join(" + ")} = {size_text(gaps.sum())}"
+fn gap_sum(gaps: [Figure], precision: Precision) -> Text {
+  terms = gaps.map(gap => precision.size_text(gap.size))
+  "{terms.join(" + ")} = {precision.size_text(gaps.sum(gap => gap.size))}"
+}
+
+fn even_spacing(hub: Hub, precision: Precision) -> Text {
+  spacing = precision.nearest(hub.even_gap())
+  text = precision.size_text(spacing)
+  if spacing == hub.even_gap() { text } else { "about {text}" }
 }
 
 fn balance_note(grams: Int, marks: Marks) -> Text {
@@ -96,6 +122,8 @@ fn balance_note(grams: Int, marks: Marks) -> Text {
 
 // The dashed line is where the arm should have been.
 view BraceResult(brace: Brace, root: Angle) {
+  live figure = figures.of_brace(brace, @precision)
+
   <div class="brace">
     <svg viewBox="-30 -30 60 60" aria-hidden="true">
       <circle r="30"/>
@@ -105,8 +133,8 @@ view BraceResult(brace: Brace, root: Angle) {
     </svg>
     <p class="brace-note">
       <span>"Asked for {brace.requested / degree}°"</span>
-      <span>"Set to {size_text(brace.opening)}"</span>
-      <strong>{signed_text(brace.error())}</strong>
+      <span>"Set to {@precision.size_text(@figure.size)}"</span>
+      <strong>{@precision.signed_text(@figure.miss)}</strong>
     </p>
   </div>
 }
