@@ -5,7 +5,7 @@ An inventor is building a helicopter out of ceiling fans, and has lost the protr
 1. **Space five, seven or nine blades.** Press the table to add one, and drag it to move it.
 2. **Open two braces** to the angles that the inventor asks for.
 3. **Fly through the hoops,** with the pointer or the up and down keys, or skip the flight.
-4. **Read the report,** which measures every gap. Drag the hub to see the same gaps another way up.
+4. **Read the report,** which measures every gap, in tenths or whole degrees. Drag the hub to see the same gaps another way up.
 
 Below the workshop, a flower shows which directions you squeeze or stretch, a chart shows whether you're improving, and a logbook lists your flights and opens any of them again. They're kept in your browser. The Keys button lists the keyboard's shortcuts.
 
@@ -19,7 +19,8 @@ Below the workshop, a flower shows which directions you squeeze or stretch, a ch
 | Rule | Proved | Only tested |
 |-|-|-|
 | Turning a finished hub never changes its score. | Any hub, turned by any angle, has the same marks, gaps, wobble and rattle. | Dragging on the report makes such a turn, and leaves the flower alone. |
-| The displayed gaps always total 360°. | Every hub's gaps add up to exactly 360°, and each runs from one blade to the next. A finished hub has just the blades and braces that were on the bench, and no gap under 18°. | The page prints those gaps without rounding them. |
+| The displayed gaps always total 360°. | Every hub's gaps add up to exactly 360°, and each runs from one blade to the next. A finished hub has just the blades and braces that were on the bench, and no gap under 18°. The report's figures for them total 360° too: in tenths they're those gaps, and in whole degrees they're each gap's nearest degree whenever those total 360°. | That the page prints those figures, and which gaps are rounded the other way, which is compared with a second method. |
+| Whole degrees change only how the report's angles are written. | Each gap's and brace's figure, and its miss, is whole and less than a degree from what was measured. A brace's figure is its nearest degree, with a half going up, and the misses are as below, given that a brace was asked for whole degrees. No gap's miss points the wrong way, and an even gap has none. Turning a hub changes no gap's figure or miss. | That the hub and the line under Evenness print the same figures, the words around them, and how long the choice lasts. That it leaves the marks, the drawing, the flower and the logbook alone. |
 | Evenness is scored apart from balance, so errors that cancel can't earn a perfect mark. | Evenness depends on the gaps alone, in any order. It's 100 just when every gap is less than 0.1° from an equal share, and making misses larger, either way, never raises it. An overall 100 needs that 100, exact braces and a balance of 100. Each mark is worked out as below. | The grams that balance is marked from, and that an overall 100 can be earned with each number of blades. |
 | New hubs start at the orientations least tested so far. | Given the hubs that have flown, the new one's first blade points into whichever of eight directions has had the fewest starts, and its braces face the two that have had the fewest braces. Adding, moving or removing a blade, or opening a brace, can't turn it or change what its braces ask for. | The page passes in the whole logbook, and brings the same hub back after a reload. Ties are broken, and each deal leans, as below. |
 | The flight wobbles by the combined imbalance. | Given the imbalance in grams, the wobble is as below. It's zero just when they are, and more grams always make more of it. It rattles just when evenness or the braces lost a point. A flight keeps its hub's wobble and rattle from start to end. | Adding the pulls up into grams, which is compared with a second formula, and that the helicopter swings by that wobble. Both use sines, which the prover can't follow. |
@@ -30,7 +31,7 @@ Below the workshop, a flower shows which directions you squeeze or stretch, a ch
 | The verdict on progress doesn't mistake luck for learning. | The marks that are judged are those of just the flights with the given number of blades, in order. There's a verdict just when there are 20 or more. It's "improved" just when the later mark is higher in 85 pairs or more, and "slipped" just when it's lower in as many. Each median is halfway between its ten's middle two marks, and under either of those verdicts the medians differ that same way. | That the page passes in the whole logbook and your choices, the words and figures that it prints, and the chart. |
 | Looking back changes nothing. | Opening an old flight, turning it and taking off in it each leave the hub on the bench as it was, with its blades that are set aside. Opening one forgets the last flight's hoops. However many are opened, going back to a hub that was being built returns to the same step, with that hub unchanged. As above, only finishing a hub adds to the logbook, and only a yes clears it. | That a row opens its own flight, that no other key or button reaches the bench meanwhile, and what happens after a reload, a new hub's flight, clearing or another tab's flight. |
 
-It's also proved that a press takes hold of no blade but the nearest, and that one on the red blade takes none that's more than 12° away. Marking a hub and working out its shake never panic. The other proofs about values cover calls that return, and no proof covers what a view draws. Those on looking back at an old flight, and on clearing and adding to the logbook, rely on Stet's experimental model of a page. The compiler lets only logbook.stet and bench.stet use the browser's storage.
+It's also proved that a press takes hold of no blade but the nearest, and that one on the red blade takes none that's more than 12° away. Marking a hub, and working out its shake and its gaps' figures, never panic. The other proofs about values cover calls that return, and no proof covers what a view draws. Those on looking back at an old flight, and on clearing and adding to the logbook, rely on Stet's experimental model of a page. The compiler lets only logbook.stet and bench.stet use the browser's storage.
 
 Page tests read the figures and drawings back, and try the mouse, touch, keys, a small screen, a hidden tab, reloads, two tabs, and storage that's damaged or full. Two tabs that save at the same moment, a killed browser, and storage that refuses or never answers have only been tried by hand.
 

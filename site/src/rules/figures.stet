@@ -34,6 +34,7 @@ pub fn Precision.signed_text(self, figure: Int) -> Text {
 // The gap clockwise of each blade.
 pub fn of_gaps(hub: Hub, precision: Precision) -> List<Figure> {
   spec gaps = hub.gaps()
+  claim never panics
   claim result.size == gaps.size
   claim result.sum(figure => figure.size) == 3600
   claim if precision == :tenths {
