@@ -13,7 +13,13 @@ pub view MeasuredHub(hub: Hub, printed: [Figure], precision: Precision) {
 
   <Turntable label="The finished hub, with its gaps measured">
     for i, gap in hub.gaps() key i {
-      <Gap from={hub.bearing(hub.blades[i])} size={gap} error={hub.gap_error(gap)} figure={printed[i]} precision={precision}/>
+      <Gap
+        from={hub.bearing(hub.blades[i])}
+        size={gap}
+        error={hub.gap_error(gap)}
+        figure={printed[i]}
+        precision={precision}
+      />
     }
     // The blades are drawn smaller, to leave room for the figures.
     <g transform="scale(0.86)">
