@@ -16,22 +16,60 @@ Below the workshop, a flower shows which directions you squeeze or stretch, a ch
 
 ## The rules that it keeps
 
-| Rule | Proved | Only tested |
-|-|-|-|
-| Turning a finished hub never changes its score. | Any hub, turned by any angle, has the same marks, gaps, wobble and rattle. | Dragging on the report makes such a turn, and leaves the flower alone. |
-| The displayed gaps always total 360°. | Every hub's gaps add up to exactly 360°, and each runs from one blade to the next. A finished hub has just the blades and braces that were on the bench, and no gap under 18°. The report's figures for them total 360° too: in tenths they're those gaps, and in whole degrees they're each gap's nearest degree whenever those total 360°. | That the page prints those figures, and which gaps are rounded the other way, which is compared with a second method. |
-| Whole degrees change only how the report's angles are written. | Each gap's and brace's figure, and its miss, is whole and less than a degree from what was measured. A brace's figure is its nearest degree, with a half going up, and the misses are as below, given that a brace was asked for whole degrees. No gap's miss points the wrong way, and an even gap has none. Turning a hub changes no gap's figure or miss. | That the hub and the line under Evenness print the same figures, the words around them, and how long the choice lasts. That it leaves the marks, the drawing, the flower and the logbook alone. |
-| Evenness is scored apart from balance, so errors that cancel can't earn a perfect mark. | Evenness depends on the gaps alone, in any order. It's 100 just when every gap is less than 0.1° from an equal share, and making misses larger, either way, never raises it. An overall 100 needs that 100, exact braces and a balance of 100. Each mark is worked out as below. | The grams that balance is marked from, and that an overall 100 can be earned with each number of blades. |
-| New hubs start at the orientations least tested so far. | Given the hubs that have flown, the new one's first blade points into whichever of eight directions has had the fewest starts, and its braces face the two that have had the fewest braces. Adding, moving or removing a blade, or opening a brace, can't turn it or change what its braces ask for. | The page passes in the whole logbook, and brings the same hub back after a reload. Ties are broken, and each deal leans, as below. |
-| The flight wobbles by the combined imbalance. | Given the imbalance in grams, the wobble is as below. It's zero just when they are, and more grams always make more of it. It rattles just when evenness or the braces lost a point. A flight keeps its hub's wobble and rattle from start to end. | Adding the pulls up into grams, which is compared with a second formula, and that the helicopter swings by that wobble. Both use sines, which the prover can't follow. |
-| The flower shows what you squeeze or stretch. | Each gap and each brace of each hub makes just one reading, where its middle faced, which is positive if it was too wide and negative if too narrow. A hub with a perfect mark has no errors. A petal's counts and median are those of the readings in its direction, and likewise for upright, diagonal and level. Each of those three is graded by its lead, just as below, so none gets a habit on less than 3√n. If all of its angles lean one way, six are at least a leaning, and nine are a habit. The median under a habit or a leaning never points the other way. The dots are the latest 200 readings. | The words for each grade, showing only blades or braces, the directions' names, and the drawing. |
-| Choosing fewer blades can be undone. | Changing the number of blades loses none, moves none and keeps their order, and as many are on as fit. Changing it back leaves the hub just as it was. Adding, moving or removing a blade forgets those that were set aside, as does bolting down, and an action that leaves the blades as they were forgets nothing. A finished hub has none of them. | That the page's controls take those actions, that blades which are set aside outlast a reload and aren't drawn, and that a hub from an earlier version comes back. |
-| The logbook keeps every flight until you clear it. | The page asks to clear it only after a yes in a dialog. It asks to add a hub only when that's finished, just as it was finished, once for each press, and before it takes off. However many flights there are, adding one calls `save_new` exactly once, with that hub, and uses the browser's storage in no other way. So no other line of `record` can remove or change a flight. A new entry is numbered above those that it's given, and sorting entries puts them in that order and loses none. A best mark is the highest among the hubs with that many blades. | That `save_new`, which is one line, adds a flight and keeps the others, that no other code in logbook.stet but clearing removes one, and that they're all read back. Those are checked with up to 600 flights saved. That a finished hub can't be finished again. The rows that are listed. |
-| Every flight is in just one of "Lately" and "Before". | The logbook divides into the last 20 flights and all those before them, with none lost, repeated or out of order. | Which of the two each petal, outline and grade is drawn from. |
-| The verdict on progress doesn't mistake luck for learning. | The marks that are judged are those of just the flights with the given number of blades, in order. There's a verdict just when there are 20 or more. It's "improved" just when the later mark is higher in 85 pairs or more, and "slipped" just when it's lower in as many. Each median is halfway between its ten's middle two marks, and under either of those verdicts the medians differ that same way. | That the page passes in the whole logbook and your choices, the words and figures that it prints, and the chart. |
-| Looking back changes nothing. | Opening an old flight, turning it and taking off in it each leave the hub on the bench as it was, with its blades that are set aside. Opening one forgets the last flight's hoops. However many are opened, going back to a hub that was being built returns to the same step, with that hub unchanged. As above, only finishing a hub adds to the logbook, and only a yes clears it. | That a row opens its own flight, that no other key or button reaches the bench meanwhile, and what happens after a reload, a new hub's flight, clearing or another tab's flight. |
+The proofs cover how each answer is worked out. Unless a rule below says otherwise, **the page around them is only tested:** that each control does its job, that the right hubs and choices are passed in, and all that's printed or drawn. The formulas and thresholds are in the sections that follow.
 
-It's also proved that a press takes hold of no blade but the nearest, and that one on the red blade takes none that's more than 12° away. Marking a hub, and working out its shake and its gaps' figures, never panic. The other proofs about values cover calls that return, and no proof covers what a view draws. Those on looking back at an old flight, and on clearing and adding to the logbook, rely on Stet's experimental model of a page. The compiler lets only logbook.stet and bench.stet use the browser's storage.
+**Turning a finished hub never changes its score.**
+- Proved: any hub, turned by any angle, has the same marks, gaps, wobble and rattle.
+- Only tested: turning it leaves the flower alone.
+
+**The displayed gaps always total 360°.**
+- Proved: each gap runs from one blade to the next, and their figures total exactly 360°, in tenths and in whole degrees. In tenths, they're just what was measured. In whole degrees, each is its nearest degree whenever those total 360°.
+- Proved: a finished hub has just the blades and braces that were on the bench, and no gap under 18°.
+- Only tested: which gaps are rounded the other way when the nearest degrees don't total 360°.
+
+**Whole degrees change only how the report's angles are written.**
+- Proved: each gap, brace and miss gets a whole figure that's less than a degree from what was measured. Braces and misses are rounded as "Whole degrees" says below, given that a brace was asked for in whole degrees. No gap's miss points the wrong way, and an even gap has none. Turning a hub changes no gap's figure or miss.
+- Only tested: the choice leaves the marks, the drawing, the flower and the logbook alone, and lasts until a reload. The hub and the line under Evenness print the same figures.
+
+**Evenness is scored apart from balance, so errors that cancel can't earn a perfect mark.**
+- Proved: evenness depends on the gaps alone, in any order, and larger misses never raise it. It's 100 just when every gap is less than 0.1° from an equal share. An overall 100 needs that, exact braces and a balance of 100. Each mark follows its formula.
+- Only tested: the grams of imbalance that balance is marked from, and that 100 can be earned with each number of blades.
+
+**New hubs start at the orientations least tested so far.**
+- Proved: of eight directions, a new hub's first blade points in one that has had the fewest starts, and its braces face two that have had the fewest braces. Adding, moving or removing a blade, or opening a brace, can't turn the hub or change what its braces ask for.
+- Only tested: how ties are broken, and the lean within a direction. A reload brings the same hub back if you've added a blade to it.
+
+**The flight wobbles by the combined imbalance.**
+- Proved: given the grams of imbalance, the wobble follows its formula. No grams make no wobble, and more always make more. It rattles just when evenness or the braces lost a point. Neither steering nor time changes either amount, though the wobble fades near the ground.
+- Only tested: adding the pulls up into grams, and that the helicopter swings by that wobble. Both use sines, which the prover can't follow.
+
+**The flower shows what you squeeze or stretch.**
+- Proved: each gap and brace counts once, in the direction that its middle faced, as too wide, too narrow or exact. A hub with a perfect mark adds no errors. Each petal counts just its own angles, and no more than half of their errors lie on either side of its figure. So does each finding for upright, diagonal and level. The dots are the latest 200 angles.
+- Proved: a finding is graded by its thresholds, so no habit is named on less. The figure under a habit or a leaning never points the other way.
+- Only tested: with an even number of angles, the figure is halfway between the middle two.
+
+**Choosing fewer blades can be undone.**
+- Proved: changing the number of blades loses none, moves none and keeps their order, with as many on as fit. Changing it back leaves the hub just as it was. Blades that are set aside are forgotten just when you add, move or remove one, or bolt down. A finished hub has none of them.
+- Only tested: those blades outlast a reload, and a half-built hub from an earlier version comes back.
+
+**The logbook keeps every flight until you clear it.** Most of this is only tested.
+- Proved, for the whole page: the logbook is asked to clear itself only after a yes in a dialog, and to add a hub only as that's finished. Finishing logs the hub at most once, just as it was built, and before it takes off.
+- Proved: adding a flight asks for one save, of that hub, and uses storage in no other way, however many flights there are. Given the earlier flights, a new one is numbered above them, and they're sorted by number with none lost. A best mark is the highest among the hubs with that many blades.
+- Only tested, with up to 600 flights: every hub that you finish is logged, the save keeps the other flights, and they're all read back. No code in logbook.stet or bench.stet adds or removes one except to log a hub or to clear them all.
+- Only tested: flights are listed in the order that they flew. One that's flown before the logbook could be read is filed among the oldest (REVIEWS.md, bug 1).
+- Only tested: a finished hub can't be finished again. The browser's Back button, or a copy of the tab, gets round that (REVIEWS.md, bug 2).
+
+**Every flight is in just one of "Lately" and "Before".**
+- Proved: the logbook divides into its last 20 flights and all those before them, with none lost, repeated or out of order.
+
+**The verdict on progress doesn't mistake luck for learning.** It makes that unlikely, and can't rule it out.
+- Proved: only flights with the chosen number of blades are judged, in the logbook's order, and there's a verdict just when there are 20 or more. It's "improved" just when the later mark is higher in 85 pairs or more, and "slipped" just when it's lower in as many. Each median is halfway between its ten's middle two marks, and under either verdict the medians differ that same way.
+
+**Looking back changes nothing.**
+- Proved: opening an old flight, turning it and taking off in it each leave the bench's hub as it was, with any blades that are set aside. Opening one forgets the last flight's hoops. However many you open, going back to a hub that was being built returns to the same step, and doesn't change the hub.
+- Only tested: a row opens its own flight, no other key or button reaches the bench meanwhile, and the logbook stays as it was. So is what happens after a reload, a new hub's flight, clearing or another tab's flight.
+
+It's also proved that a press picks no blade but the nearest one that can move, and that a press on the red blade picks none more than 12° away. Marking a hub, and working out its shake and its gaps' figures, never panic. The other proofs don't rule out a panic. Those on looking back, and on clearing and adding to the logbook, rely on Stet's experimental model of a page. The compiler lets only logbook.stet and bench.stet use the browser's storage.
 
 Page tests read the figures and drawings back, and try the mouse, touch, keys, a small screen, a hidden tab, reloads, two tabs, and storage that's damaged or full. Two tabs that save at the same moment, a killed browser, and storage that refuses or never answers have only been tried by hand.
 
