@@ -1,4 +1,5 @@
 // What's in view as each step opens.
+import random
 import test_tabs { BrowserTab, css, open_blank_tab, wait }
 import ../player { build_hub }
 
@@ -37,4 +38,86 @@ test "a phone that's held sideways shows the whole table, and the whole sky at t
   expect screen.cut_off([".turntable"]) == []
   build_hub(screen.tab, even)
   expect screen.cut_off([".sky"]) == []
+}
+
+// The smallest windows, the usual phones, and then some of any shape. Half of those are small.
+fn window_sizes() -> List<(Int, Int)> {
+  var sizes: List<(Int, Int)> = [
+    (568, 280), (320, 480), (667, 331), (375, 553), (390, 664), (1024, 500), (1920, 280),
+    (320, 1200),
+  ]
+
+  var rng = random.new(26)
+  for i in 0..12 {
+    (width, height) = if i % 2 == 0 { (568, 280) } else { (320, 480) }
+    spread = if i < 6 { 300 } else { 900 }
+    sizes.push((width + rng.below(spread), height + rng.below(spread / 2)))
+  }
+
+  sizes
+}
+
+// Presses a button by its key, once the page has been scrolled down by `scroll`, or up.
+fn Screen.go_on(self, button: Str, scroll: F64) {
+  @tab.focus(button)
+  @tab.scroll_by(css(".stage"), 0.0, scroll)
+  @tab.press("enter")
+}
+
+test "in any window, each step opens in view, wherever the page was scrolled to" {
+  set_time_limit(240s)
+  (width, height) = window_sizes()[each(0..20)]
+  screen = open_screen(width, height)
+  (tab, bench) = (screen.tab, [".prompt h2", ".turntable"])
+  expect screen.cut_off(bench) == []
+  tab.click("9 blades")
+  for _ in 0..8 { tab.press("a") }
+  for (button, scroll) in [("Bolt them down", 3000.0), ("Tighten it", -3000.0)] {
+    screen.go_on(button, scroll)
+    expect screen.cut_off(bench) == []
+    tab.press("shift+right")
+  }
+
+  tab.reload()
+  expect screen.cut_off(bench) == []
+  screen.go_on("Tighten it and fly", 70.0)
+  expect screen.cut_off([".sky"]) == []
+  screen.go_on("Skip to the report", -3000.0)
+  expect screen.cut_off([".turntable"]) == []
+  screen.go_on("Fly it again", 3000.0)
+  expect screen.cut_off([".sky"]) == []
+  wait(15s)
+  expect screen.cut_off([".turntable"]) == []
+  tab.click("Open No. 1")
+  expect screen.cut_off([".turntable"]) == []
+  tab.click("Back to the bench")
+  expect screen.cut_off(bench) == []
+}
+
+test "the window's size changes no angle, mark or hoop" {
+  set_time_limit(240s)
+  (width, height) =
+    each((844, 340), (915, 360), (667, 331), (568, 280), (1024, 500), (375, 553), (320, 480))
+
+  tab = open_screen(width, height).tab
+  build_hub(tab, even)
+
+  // The hoops pass 1.6 s apart. These are their heights in the picture.
+  for i, y in [371.0, 296.0, 446.0, 371.0, 221.0, 371.0] {
+    tab.finger_down(css(".sky"), 400.0, y)
+    tab.finger_up()
+    wait(if i == 0 { 3750ms } else { 1615ms })
+  }
+
+  wait(4s)
+  expect tab.is_visible("You landed with 6 hoops cleared.")
+  expect tab.texts(css(".overall strong")) == ["100"]
+  expect tab.texts(css(".gap .size")) == List.filled(5, "72.0°")
+}
+
+test "a large window shows the masthead too, and a tall phone's table is as wide as it can be" {
+  desk = open_screen(1280, 900)
+  expect desk.cut_off([".masthead", ".workshop"]) == []
+  expect desk.tab.bounding_box(css(".turntable")).width == 766.0
+  expect open_screen(390, 664).tab.bounding_box(css(".turntable")).width >= 364.0
 }
