@@ -87,6 +87,10 @@ Page tests read the figures and drawings back, and try the mouse, touch, keys, a
 - **"Least tested" goes by the way that the first blade points,** over all numbers of blades together. The petals' counts only break ties.
 - **Among equally tested starts,** the one whose gaps would face the least measured petals wins, going by the number of blades that was chosen when it was dealt. The braces face the two directions that have had the fewest braces. Each leans at random within its direction. If another tab flies a hub, this tab's is dealt again, unless you've added a blade to it.
 
+## On a small screen
+
+- **Each step opens in view,** in any window of at least 568 × 280 or 320 × 480. The page scrolls to the whole table or sky, which shrinks to fit, and to a building step's heading. A phone on its side has the controls beside the table, which stays in view as they scroll by. The window's size changes no angle, mark or hoop.
+
 ## Looking back
 
 Looking back changes nothing: not the logbook, a mark, the flower's readings or the hub on the bench. New hubs are dealt from the whole logbook. A reload goes back to the bench, and the choices below start afresh, as do "Latest 20" and the chart's once the logbook is cleared.

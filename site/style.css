@@ -49,19 +49,26 @@ main { max-width: 76rem; margin: 0 auto; padding: 1rem clamp(0.75rem, 3vw, 2rem)
 
 /* Each step fills the workshop with a prompt, a stage and its controls. */
 .workshop {
+  /* `--room` is as much of the workshop as the window can show at once. */
+  --edge: 0.75rem;
+  --room: calc(100svh - 2 * var(--edge) - 2px);
   display: grid;
-  grid-template: "stage prompt" auto "stage controls" 1fr / minmax(0, 1fr) 23rem;
-  min-height: clamp(32rem, 100svh - 8rem, 48rem);
+  grid-template: "stage prompt" auto "stage controls" 1fr / minmax(0, 1fr) min(23rem, 52%);
+  min-height: min(clamp(32rem, 100svh - 8rem, 48rem), var(--room));
   padding: 0;
-  overflow: hidden;
-  scroll-margin-top: 0.75rem;
+  overflow: clip;
+  scroll-margin-top: var(--edge);
 }
 
+/* Beside controls that are taller than the window, it stays in view as they scroll by. */
 .stage {
   grid-area: stage;
-  position: relative;
+  position: sticky;
+  top: var(--edge);
   display: grid;
   place-items: center;
+  max-height: var(--room);
+  scroll-margin-bottom: var(--edge);
   container-type: size;
   background: radial-gradient(circle, #17406a, #0e2843);
 }
@@ -78,8 +85,26 @@ h2 { font: 700 clamp(1.3rem, 3vw, 1.55rem) / 1.2 var(--font-heading) }
 .progress { margin: 0; font-weight: 600; text-align: center }
 
 @media (max-width: 52rem) {
-  .workshop { grid-template: "prompt" "stage" "controls" / minmax(0, 1fr); min-height: 0 }
-  .stage { height: min(100vw - 1.5rem, 75svh) }
   .prompt, .controls { padding: 0.9rem 1rem }
   .prompt p, .masthead p { font-size: 0.875rem }
+}
+
+@media (max-height: 27rem) {
+  .workshop { --edge: 0.25rem }
+}
+
+/* A narrow window has one column, unless it's a phone on its side. The stage leaves room for the
+   prompt, down to a size that can still be played on. */
+@media (max-width: 35rem), (max-width: 52rem) and (max-aspect-ratio: 7 / 6) {
+  .workshop {
+    --around-stage: 11rem;
+    grid-template: "prompt" "stage" "controls" / minmax(0, 1fr);
+    min-height: 0;
+  }
+
+  .stage {
+    position: relative;
+    top: 0;
+    height: min(100vw - 1.5rem, 75svh, max(var(--room) - var(--around-stage), 13rem));
+  }
 }

@@ -15,7 +15,7 @@ pub view BladeStep(build: Build) {
       "The red one is already bolted down. Press round the hub to add the rest, and drag them until every gap looks the same."
     </p>
   </Prompt>
-  <div class="stage"><Rotor build={build}/></div>
+  <div id="stage" class="stage"><Rotor build={build}/></div>
   <div class="controls">
     <div class="segmented" role="group" aria-label="Number of blades">
       for count in blade_counts {

@@ -23,7 +23,7 @@ pub view BraceStep(build: Build, index: BraceIndex) {
       "Brace {index + 1} of {braces_per_hub}. The red arm is fixed. Swing the steel one clockwise from it, until the angle between them looks right."
     </p>
   </Prompt>
-  <div class="stage">
+  <div id="stage" class="stage">
     <Turntable label="A hinged brace">
       if not build.is_brace_open(index) {
         <Hint part={build.bearing(@brace.root)} text="Swing the steel arm open"/>

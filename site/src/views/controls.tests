@@ -14,7 +14,7 @@ fn open_screen(width: Int, height: Int) -> Screen {
   tab.add_touch_screen()
   tab.resize(width, height)
   tab.visit("/")
-  tab.set_frame_rate(4)
+  tab.set_frame_rate(10)
   Screen { tab, width, height }
 }
 

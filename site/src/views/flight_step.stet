@@ -27,7 +27,7 @@ pub view FlightStep(hub: Hub, flight: Flight) {
       "Steer up and down with the pointer or the arrow keys. The wobble is all your own work, and the hoops don't count toward your mark."
     </p>
   </Prompt>
-  <div class="stage"><Sky flight={flight} blades={hub.blades}/></div>
+  <div id="stage" class="stage"><Sky flight={flight} blades={hub.blades}/></div>
   <div class="controls">
     <button on.click={workshop.go_to(:report(hub))}>
       <Icon name={icons.skip_forward}/>"Skip to the report"

@@ -39,7 +39,7 @@ pub view Report(hub: Hub, old_number: Int?) {
       <p class="landing">"You landed with {hoops.with_noun("hoop", "hoops")} cleared."</p>
     }
   </Prompt>
-  <div class="stage">
+  <div id="stage" class="stage">
     <MeasuredHub hub={hub} printed={@gaps} precision={@precision}/>
   </div>
   <div class="controls">
