@@ -172,16 +172,17 @@ fn deeds_around(repeated: Deed) -> List<(Window, Deed)> {
   deeds
 }
 
-test "whatever two tabs do, each lists every flight that's saved, and its own that aren't yet" {
+test "whatever two tabs do, each lists in order what's saved, and its own that aren't yet" {
   set_time_limit(120s)
   deeds = deeds_around(Deed.all[each(0..4)])
   tabs = [open_tab("/"), open_tab("/")]
-  var kept = List<F64>(), waiting: List<List<F64>> = [[], []]
+  var flown = List<F64>(), kept = List<F64>(), waiting: List<List<F64>> = [[], []]
   for (window, deed) in deeds {
     (tab, own) = (tabs[Int(window)], Int(window))
     tab.set_storage_full(deed == :fly_with_no_room)
     match deed {
       :fly | :fly_with_no_room => {
+        flown.push(heading(tab))
         waiting[own].push(heading(tab))
         build_by_keys(tab)
         tab.click("Build another hub")
@@ -196,8 +197,7 @@ test "whatever two tabs do, each lists every flight that's saved, and its own th
     }
 
     for i, other in tabs {
-      (shown, flown) = (listed(other), kept + waiting[i])
-      expect shown.size == flown.size and flown.all(start => shown.has(start))
+      expect listed(other) == flown.filter(start => kept.has(start) or waiting[i].has(start))
     }
   }
 }

@@ -100,6 +100,7 @@ class Tab {
   // Loads a page, with a function called in it before its own script.
   async visit(path, prepare = () => {}, ...values) {
     const script = await this.send("Page.addScriptToEvaluateOnNewDocument", { source: call(prepare, values) })
+    await this.send("Page.bringToFront")
     const left = await this.run(() => performance.timeOrigin)
     await this.send("Page.navigate", { url: `http://127.0.0.1:${server.address().port}${path}` })
     await until(() => this.run(left =>

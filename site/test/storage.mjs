@@ -31,10 +31,11 @@ async function stallStorage(tab) {
 
 // Loads the page in that state, flies some hubs, and returns their headings.
 async function flyWhile(tab, storage, daysAhead, count) {
-  const free = storage === "slow" && await stallStorage(tab)
+  const free = storage.startsWith("slow") && await stallStorage(tab)
   await tab.visit("/", impair, storage, daysAhead)
   const headings = []
   while (headings.length < count) headings.push(await tab.fly())
+  if (storage === "slow until it's left") await tab.visit("/elsewhere")
   if (free) await free()
   if (storage !== "refused") await tab.saved()
   return headings
@@ -93,4 +94,21 @@ test("a flight comes second even if the clock has been set back a day", async ()
   const flown = [...await flyWhile(tab, "healthy", 0, 1), ...await flyWhile(tab, "healthy", -1, 1)]
   await tab.visit("/")
   equal(await starts(tab, 2), flown)
+})
+
+test("each flight is listed once and in order, whatever storage and the clock were doing", async () => {
+  const troubles = ["healthy", "refused at first", "refused", "slow", "slow until it's left"]
+  const visits = troubles.flatMap(storage => [-400, 0, 400].map(daysAhead => [storage, daysAhead]))
+  const tabs = [await openTab()]
+  tabs.push(await openTab(tabs[0]))
+  await tabs[0].visit("/")
+
+  // Steps of seven go through all fifteen, in a jumbled order.
+  const flown = []
+  for (const i of visits.keys()) {
+    flown.push(...await flyWhile(tabs[i % 2], ...visits[(7 * i + 2) % visits.length], 1))
+  }
+
+  for (const tab of tabs) await tab.visit("/")
+  for (const tab of tabs) equal(await starts(tab, flown.length), flown)
 })
