@@ -54,9 +54,9 @@ The proofs cover how each answer is worked out. Unless a rule below says otherwi
 
 **The logbook keeps every flight until you clear it.** Most of this is only tested.
 - Proved, for the whole page: the logbook is asked to clear itself only after a yes in a dialog, and to add a hub only as that's finished. Finishing logs the hub at most once, just as it was built, and before it takes off.
-- Proved: adding a flight asks for one save, of that hub, and uses storage in no other way, however many flights there are. Given the earlier flights, a new one is numbered above them, and they're sorted by number with none lost. A best mark is the highest among the hubs with that many blades.
+- Proved: adding a flight asks for one save, of that hub, however many flights there are. Its only other uses of storage are to note its place and to hold it until it's saved. A new flight is placed after those that could be read, after the last place that was noted, and no earlier than the clock. Flights are sorted by place with none lost. A best mark is the highest among the hubs with that many blades.
 - Only tested, with up to 600 flights: every hub that you finish is logged, the save keeps the other flights, and they're all read back. No code in logbook.stet or bench.stet adds or removes one except to log a hub or to clear them all.
-- Only tested: flights are listed in the order that they flew. One that's flown before the logbook could be read is filed among the oldest (REVIEWS.md, bug 1).
+- Only tested: flights are listed in the order that they flew, even when storage refuses or is slow, or the clock is wrong.
 - Only tested: a finished hub can't be finished again. The browser's Back button, or a copy of the tab, gets round that (REVIEWS.md, bug 2).
 
 **Every flight is in just one of "Lately" and "Before".**
@@ -71,7 +71,7 @@ The proofs cover how each answer is worked out. Unless a rule below says otherwi
 
 It's also proved that a press picks no blade but the nearest one that can move, and that a press on the red blade picks none more than 12° away. Marking a hub, and working out its shake and its gaps' figures, never panic. The other proofs don't rule out a panic. Those on looking back, and on clearing and adding to the logbook, rely on Stet's experimental model of a page. The compiler lets only logbook.stet and bench.stet use the browser's storage.
 
-Page tests read the figures and drawings back, and try the mouse, touch, keys, a small screen, a hidden tab, reloads, two tabs, and storage that's damaged or full. Two tabs that save at the same moment, a killed browser, and storage that refuses or never answers have only been tried by hand.
+Page tests read the figures and drawings back, and try the mouse, touch, keys, a small screen, a hidden tab, reloads, two tabs, and storage that's damaged or full. site/test/storage.mjs plays the built page in Chromium, with storage that refuses or is slow, and a wrong clock. Two tabs that save at the same moment and a killed browser have only been tried by hand.
 
 ## What the brief left open
 
@@ -82,6 +82,7 @@ Page tests read the figures and drawings back, and try the mouse, touch, keys, a
 - **Choosing fewer blades sets the latest aside.** Choosing more puts them back exactly where they were, earliest placed first, as many as fit. They outlast a reload, and never count in a mark, a flight or the flower. They're forgotten once you add, move or remove a blade, or bolt the blades down. Picking a blade without moving it forgets nothing.
 - **A hub is logged as it takes off,** the way that it lay on the bench. Flying it again doesn't log it again. A hub that isn't finished outlasts a reload, but not the closing of its tab.
 - **A flight that can't be read** is left out, with a notice, and stays in storage until the logbook is cleared. One that there's no room for gets a notice too. It's saved with that tab's next flight, and is lost if the tab is reloaded or closed first. The bench waits up to 3 s for the logbook before it deals.
+- **A new flight comes after all that flew before it,** whether or not they can be read. One that's flown while the logbook can't be read also waits in its tab until it's saved, so it outlasts a reload, but not the closing of that tab. A flight can be misplaced only if three things go wrong together: an earlier one can't be read, the browser hasn't kept the note of that one's place, and the clock has been set back.
 - **An angle belongs to the petal that its middle faced.** A petal's length is its median error, drawn up to 8° either way. The dots are the latest 200 angles.
 - **A habit is named only when it's sure.** In a family of n angles, one side's lead is the number that lean that way, less all the others, exact ones included. Under six angles, it's "Too early to say". A lead of 3√n or more is a habit, "You stretch these" or "You squeeze these", which takes at least nine angles. Otherwise a lead of 2√n or more is "Leaning wide, but it may be luck" or "Leaning narrow, but it may be luck", and is drawn more faintly. Anything less is "No clear habit". That goes for all three choices of angles to show.
 - **"Least tested" goes by the way that the first blade points,** over all numbers of blades together. The petals' counts only break ties.

@@ -25,9 +25,16 @@ claim before logbook.record(hub) {
   any Build.finish(_) returned finished { finished == hub }
 }
 
-// Only clearing it, and keeping the bench, write over text that's in the browser's storage. Flights
-// are files, which `storage.records` saves by itself, so package.stet keeps those to logbook.stet.
-claim never uses Storage.set except [logbook.clear, bench.keep, Storage.set_file]
+// Only these write over text that's in the browser's storage. Flights are files, which
+// `storage.records` saves by itself, so package.stet keeps those to logbook.stet.
+claim never uses Storage.set except [
+  logbook.clear,
+  logbook.number_flight,
+  logbook.hold,
+  logbook.forget_held,
+  bench.keep,
+  Storage.set_file,
+]
 
 view Page() {
   <main on.keydown={keys.press(event)}>

@@ -8,6 +8,15 @@ import ./rules/hub { Hub }
 // Each flight has a key of its own, so saving one can't overwrite another.
 live flights = storage.records<Entry>("flights")
 
+// The browser keeps this apart from the flights, and gives it at once even when it won't give them.
+data Takeoffs is Json { last_number: Int = 0 }
+
+live takeoffs = storage.slot("takeoffs", Takeoffs {}, shows_notice: false)
+
+// Storage that can't be read may not save either. So flights that are flown meanwhile wait here,
+// through a reload, until they're on disk.
+live held = storage.slot("held", Map<Text, Entry>(), area: :session, shows_notice: false)
+
 // Earlier versions of the page kept every hub in this one list. It's never added to.
 data Logbook { hubs: List<Hub> = [], has_damage: Bool = false }
 
@@ -41,18 +50,46 @@ pub live has_left_some_out = @flights.is_unavailable
 
 pub fn record(hub: Hub) {
   // However many flights there are, it saves this one, and can't remove or change another.
-  claim never uses Storage except [save_new]
-  claim save_new.calls.size == 1
-  claim before save_new(entry) { entry.hub == hub }
+  claim never uses Storage except [save, number_flight, hold]
+  claim save.calls.size == 1
+  claim before save(_, entry) { entry.hub == hub }
 
-  save_new(next_entry(@flights.all.values(), hub))
+  (key, entry) = (page.uuid(), number_flight(hub))
+  save(key, entry)
+  if @flights.is_loading or @flights.is_unavailable { hold(key, entry) }
+}
+
+fn number_flight(hub: Hub) -> Entry {
+  entry = next_entry(@flights.all.values(), @takeoffs.value.last_number, Clock.now(), hub)
+  @takeoffs.set(Takeoffs { last_number: entry.number })
+  entry
 }
 
 // No claim can tell the records' `set` from their `remove`, so this must do nothing else.
-fn save_new(entry: Entry) { @flights.set(page.uuid(), entry) }
+fn save(key: Str, entry: Entry) { @flights.set(key, entry) }
+
+fn hold(key: Str, entry: Entry) {
+  var waiting = copy @held.value
+  waiting[key] = entry
+  @held.set(waiting)
+}
+
+fn forget_held() {
+  if not @held.value.is_empty() { @held.set(Map()) }
+}
+
+// A flight keeps its key, so saving it again can't list it twice.
+task save_held {
+  for key, entry in @held.value { save(key, entry) }
+  loop {
+    await until @flights.is_saved and not @held.value.is_empty()
+    forget_held()
+  }
+}
 
 pub fn clear() {
   for key in @flights.all.keys() + @flights.unreadable { @flights.remove(key) }
+  forget_held()
 
   // A slot sets aside what it can't read, under keys that begin with its own.
   for key in Storage.keys(:local) {

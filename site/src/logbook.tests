@@ -1,4 +1,4 @@
-import test_tabs { BrowserTab, css, open_blank_tab, open_tab }
+import test_tabs { BrowserTab, css, open_blank_tab, open_tab, wait }
 import ./player { build_by_keys, heading, open_with, open_with_old_list, saved_hub }
 
 with test_tabs
@@ -182,6 +182,8 @@ test "whatever two tabs do, each lists in order what's saved, and its own that a
     tab.set_storage_full(deed == :fly_with_no_room)
     match deed {
       :fly | :fly_with_no_room => {
+        // A test's clock stands still unless it waits, and nobody builds a hub in no time.
+        wait(1s)
         flown.push(heading(tab))
         waiting[own].push(heading(tab))
         build_by_keys(tab)

@@ -48,7 +48,7 @@ function saveTwenty() {
       const change = target.result.transaction("files", "readwrite")
       for (let number = 1; number <= 20; number++) {
         const miss = number <= 10 ? 60 : 20
-        const braces = [[0, 600], [1500, 1200]]
+        const braces = [[0, 600], [1800, 1200]]
           .map(([root, requested]) => ({ root, requested, opening: requested + miss }))
         const hub = { heading: number * 10, blades: [0, 720, 1440, 2160, 2880], braces }
         const body = JSON.stringify({ number, hub })
@@ -111,4 +111,13 @@ test("each flight is listed once and in order, whatever storage and the clock we
 
   for (const tab of tabs) await tab.visit("/")
   for (const tab of tabs) equal(await starts(tab, flown.length), flown)
+})
+
+test("clearing forgets a flight that's waiting for storage", async () => {
+  const tab = await openTab()
+  await flyWhile(tab, "refused", 0, 1)
+  for (const button of ["Clear the logbook", "Clear it"]) await tab.click(button)
+  await until(async () => (await tab.texts(".stats")).length === 0)
+  const flown = await flyWhile(tab, "healthy", 0, 1)
+  equal(await starts(tab, 1), flown)
 })

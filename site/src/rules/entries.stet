@@ -2,14 +2,19 @@
 import json { Json }
 import ./hub { Hub }
 
-// Two tabs that save at the same moment give their entries the same number.
+// Numbers rise from flight to flight, but not by one. Two tabs that save at the same moment can
+// give their entries the same number.
 pub data Entry is Json { number: Int, hub: Hub }
 
-pub fn next_entry(earlier: [Entry], hub: Hub) -> Entry {
+// A tab can't always read every earlier flight, so it also goes by the last number that any tab
+// noted down, and by the clock. Any one of the three is enough to put the new flight last.
+pub fn next_entry(readable: [Entry], last_number: Int, now: Moment, hub: Hub) -> Entry {
   claim result.hub == hub
-  claim every entry in earlier { entry.number < result.number }
+  claim every entry in readable { entry.number < result.number }
+  claim last_number < result.number and now.ms() <= result.number
 
-  Entry { number: (earlier.map(entry => entry.number).max() else 0) + 1, hub }
+  highest = max(readable.map(entry => entry.number).max() else 0, last_number)
+  Entry { number: max(highest + 1, now.ms()), hub }
 }
 
 // The heading breaks a tie, so that the order doesn't depend on which entry a tab heard of first.
