@@ -36,6 +36,25 @@ pub fn place_blades(tab: BrowserTab, offsets: [F64]) {
 
 pub fn blade_count(tab: BrowserTab) -> Int { tab.count(css(".turntable .blade")) }
 
+// Where each blade but the red one lies, in the order that they were placed.
+pub fn placed(tab: BrowserTab) -> List<F64> {
+  List.filled_by(
+    blade_count(tab) - 1,
+    i => offset(tab, ".turntable .blade:nth-of-type({i + 2})"),
+  )
+}
+
+// The step's heading, and the bearing of each part that's on the table.
+pub fn on_the_bench(tab: BrowserTab) -> (List<Text>, List<F64>) {
+  parts: List<Text> = if blade_count(tab) == 0 {
+    [".strip.fixed", ".strip.swinging"]
+  } else {
+    List.filled_by(blade_count(tab), i => ".turntable .blade:nth-of-type({i + 1})")
+  }
+
+  (tab.texts(css(".prompt h2")), parts.map(part => bearing(tab, part)))
+}
+
 // The angle that the heading asks for, as in "Open the brace to 65°".
 pub fn requested(tab: BrowserTab) -> F64 {
   title = tab.texts(css(".prompt h2")).join("")

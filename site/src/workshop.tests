@@ -1,5 +1,5 @@
 import test_tabs { BrowserTab, css, open_blank_tab, open_tab, wait }
-import ./player { blade_count, heading, place_blades }
+import ./player { blade_count, heading, on_the_bench, place_blades, placed }
 
 with test_tabs
 
@@ -11,17 +11,6 @@ test "a half-built hub is still on the bench after a reload" {
   tab.reload()
   expect blade_count(tab) == 4 and tab.is_visible("5 blades to go.")
   expect heading(tab) == first and player.selected_offset(tab) == 121.5
-}
-
-// The step's heading, and the bearing of each part that's on the table.
-fn on_the_bench(tab: BrowserTab) -> (List<Text>, List<F64>) {
-  parts: List<Text> = if blade_count(tab) == 0 {
-    [".strip.fixed", ".strip.swinging"]
-  } else {
-    List.filled_by(blade_count(tab), i => ".turntable .blade:nth-of-type({i + 1})")
-  }
-
-  (tab.texts(css(".prompt h2")), parts.map(part => player.bearing(tab, part)))
 }
 
 test "a reload changes nothing at any point in building a hub, and never logs it twice" {
@@ -55,14 +44,6 @@ test "each tab keeps its own hub" {
 }
 
 const nine: List<F64> = [320.0, 40.0, 280.0, 80.0, 240.0, 120.0, 200.0, 160.0]
-
-// Where each blade but the red one lies, in the order that they were placed.
-fn placed(tab: BrowserTab) -> List<F64> {
-  List.filled_by(
-    blade_count(tab) - 1,
-    i => player.offset(tab, ".turntable .blade:nth-of-type({i + 2})"),
-  )
-}
 
 fn open_with_four_aside() -> BrowserTab {
   tab = open_tab("/")

@@ -121,3 +121,8 @@ test "a large window shows the masthead too, and a tall phone's table is as wide
   expect desk.tab.bounding_box(css(".turntable")).width == 766.0
   expect open_screen(390, 664).tab.bounding_box(css(".turntable")).width >= 364.0
 }
+
+test "on a small phone, the button that goes on is in view with the table" {
+  screen = open_screen(375, 553)
+  expect screen.cut_off([".turntable", ".controls > .primary"]) == []
+}
