@@ -68,7 +68,7 @@ test "in any window, each step opens in view, wherever the page was scrolled to"
   set_time_limit(240s)
   (width, height) = window_sizes()[each(0..20)]
   screen = open_screen(width, height)
-  (tab, bench) = (screen.tab, [".prompt h2", ".turntable"])
+  (tab, bench) = (screen.tab, [".prompt h2", ".turntable", ".controls > .primary"])
   expect screen.cut_off(bench) == []
   tab.click("9 blades")
   for _ in 0..8 { tab.press("a") }
