@@ -90,7 +90,8 @@ Page tests read the figures and drawings back, and try the mouse, touch, keys, a
 
 ## On a small screen
 
-- **Each step opens in view,** in any window of at least 568 × 280 or 320 × 480. The page scrolls to the whole table or sky, which shrinks to fit, and to a building step's heading. A phone on its side has the controls beside the table, which stays in view as they scroll by. The window's size changes no angle, mark or hoop.
+- **Each step opens in view,** in any window of at least 568 × 280 or 320 × 480. The page scrolls to the whole table or sky, which shrinks to fit, and to a building step's heading and the button that goes on. A phone on its side has the controls beside the table, which stays in view as they scroll by. The window's size changes no angle, mark or hoop.
+- **A press outside the round table does nothing,** and a swipe from there scrolls the page. A drag that starts on the table may stray off it.
 
 ## Looking back
 

@@ -53,14 +53,16 @@ main { max-width: 76rem; margin: 0 auto; padding: 1rem clamp(0.75rem, 3vw, 2rem)
   --edge: 0.75rem;
   --room: calc(100svh - 2 * var(--edge) - 2px);
   display: grid;
-  grid-template: "stage prompt" auto "stage controls" 1fr / minmax(0, 1fr) min(23rem, 52%);
+  grid-template: "stage prompt" auto "stage controls" 1fr / minmax(0, 1fr) clamp(18.5rem, 52%, 23rem);
   min-height: min(clamp(32rem, 100svh - 8rem, 48rem), var(--room));
   padding: 0;
   overflow: clip;
   scroll-margin-top: var(--edge);
 }
 
-/* Beside controls that are taller than the window, it stays in view as they scroll by. */
+/* Beside controls that are taller than the window, the stage stays in view as they scroll by. */
+.workshop::before { content: ""; grid-area: stage; background: #0e2843 }
+
 .stage {
   grid-area: stage;
   position: sticky;
@@ -79,7 +81,7 @@ h2 { font: 700 clamp(1.3rem, 3vw, 1.55rem) / 1.2 var(--font-heading) }
 .prompt p { margin: 0.5rem 0 0; color: var(--muted-foreground) }
 
 .controls { grid-area: controls; display: flex; flex-direction: column; gap: 0.75rem; padding: 1rem 1.5rem 1.5rem }
-.controls > .primary { margin-top: auto; min-height: 3rem; font-size: 1.05rem }
+.controls > .primary { margin-top: auto; min-height: 3rem; font-size: 1.05rem; scroll-margin-bottom: var(--edge) }
 .tools { display: flex; gap: 0.5rem }
 .tools button { flex: 1; min-height: 2.6rem; padding-inline: 0.5rem; touch-action: manipulation }
 .progress { margin: 0; font-weight: 600; text-align: center }
@@ -89,12 +91,8 @@ h2 { font: 700 clamp(1.3rem, 3vw, 1.55rem) / 1.2 var(--font-heading) }
   .prompt p, .masthead p { font-size: 0.875rem }
 }
 
-@media (max-height: 27rem) {
-  .workshop { --edge: 0.25rem }
-}
-
 /* A narrow window has one column, unless it's a phone on its side. The stage leaves room for the
-   prompt, down to a size that can still be played on. */
+   prompt, and for a building step's controls, down to a size that can still be played on. */
 @media (max-width: 35rem), (max-width: 52rem) and (max-aspect-ratio: 7 / 6) {
   .workshop {
     --around-stage: 11rem;
@@ -102,9 +100,27 @@ h2 { font: 700 clamp(1.3rem, 3vw, 1.55rem) / 1.2 var(--font-heading) }
     min-height: 0;
   }
 
+  .building { --around-stage: 24rem }
+
   .stage {
     position: relative;
     top: 0;
     height: min(100vw - 1.5rem, 75svh, max(var(--room) - var(--around-stage), 13rem));
   }
+}
+
+/* Where height is scarce, a building step closes up, so that its table can stay large. */
+@media (max-height: 29rem),
+  (max-height: 50rem) and (max-width: 35rem),
+  (max-height: 50rem) and (max-width: 52rem) and (max-aspect-ratio: 7 / 6) {
+  .workshop { --edge: 0.25rem }
+  .building { --around-stage: 16.25rem }
+  .building .prompt { padding: 0.4rem 0.75rem 0.3rem }
+  .building .prompt h2 { font-size: 1.2rem }
+  .building .prompt p { margin-top: 0.1rem; font-size: 0.8rem; line-height: 1.25 }
+  .building .controls { gap: 0.3rem; padding: 0.4rem 0.75rem }
+  .building .controls > .primary { min-height: 2.5rem }
+  .building .segmented button { min-height: 1.75rem }
+  .building .tools button { min-height: 2.25rem }
+  .building .progress { font-size: 0.8rem; line-height: 1.25 }
 }

@@ -39,7 +39,12 @@ claim never uses Storage.set except [
 view Page() {
   <main on.keydown={keys.press(event)}>
     <Masthead/>
-    <section id="workshop" class="sheet workshop" aria-label="Workshop">
+    <section
+      id="workshop"
+      class="sheet workshop"
+      class.building={workshop.is_building}
+      aria-label="Workshop"
+    >
       match workshop.step {
         :waiting => {}
         :blades => <BladeStep build={workshop.build}/>

@@ -24,6 +24,7 @@ pub type Step = waiting | blades | brace(BraceIndex) | flying(Hub) | report(Hub)
 data OldFlight { number: Int, out_of: Int, hub: Hub, left_at: Step }
 
 pub var step = Step.waiting
+pub live is_building = @step is :blades | :brace(_)
 pub var build = deal(usual_blade_count())
 
 // This is an index into the build's loose blades.

@@ -30,7 +30,12 @@ pub view BladeStep(build: Build) {
     <Tools build={build}/>
     <Hangar build={build} remark="I had a protractor this morning. Never mind, you have eyes."/>
     <p class="progress" role="status">{progress(build)}</p>
-    <button class="primary" disabled={not build.has_blades_ready()} on.click={workshop.bolt_down()}>
+    <button
+      id="go-on"
+      class="primary"
+      disabled={not build.has_blades_ready()}
+      on.click={workshop.bolt_down()}
+    >
       "Bolt them down"
     </button>
   </div>

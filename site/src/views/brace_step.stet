@@ -49,6 +49,7 @@ pub view BraceStep(build: Build, index: BraceIndex) {
     </p>
     if BraceIndex.of(index + 1) is some(next) {
       <button
+        id="go-on"
         class="primary"
         disabled={not build.is_brace_open(index)}
         on.click={workshop.go_to(:brace(next))}
@@ -56,7 +57,7 @@ pub view BraceStep(build: Build, index: BraceIndex) {
         "Tighten it"
       </button>
     } else {
-      <button class="primary" disabled={build.finish() is none} on.click={workshop.finish()}>
+      <button id="go-on" class="primary" disabled={build.finish() is none} on.click={workshop.finish()}>
         "Tighten it and fly"
       </button>
     }

@@ -3,9 +3,13 @@ import icons { Icon }
 import ../workshop
 
 // The heading takes the focus, so that each step is read out and scrolled into view. The page then
-// scrolls on as far as it takes to show the stage, and style.css sees that they fit together.
+// scrolls on as far as it takes to show the stage, and a building step's button that goes on.
+// style.css sees that they all fit together.
 pub view Prompt(title: Str, children: view()) {
-  task show_the_step { Window.scroll_into_view("stage") }
+  task show_the_step {
+    Window.scroll_into_view("stage")
+    if workshop.is_building { Window.scroll_into_view("go-on") }
+  }
 
   <div class="prompt">
     <h2 id="prompt" tabindex="-1" autofocus>{title}</h2>

@@ -69,7 +69,7 @@ test "in any window, each step opens in view, wherever the page was scrolled to"
   (width, height) = window_sizes()[each(0..20)]
   screen = open_screen(width, height)
   (tab, bench) = (screen.tab, [".prompt h2", ".turntable", ".controls > .primary"])
-  expect screen.cut_off(bench) == []
+  expect screen.cut_off(bench) == [] and not tab.overflows_horizontally(css(".tools"))
   tab.click("9 blades")
   for _ in 0..8 { tab.press("a") }
   for (button, scroll) in [("Bolt them down", 3000.0), ("Tighten it", -3000.0)] {

@@ -24,7 +24,7 @@ figcaption::after {
   clip-path: polygon(0 0, 100% 0, 0 100%);
 }
 
-/* On a phone, the next step's button stays close to the bench. */
-@media (max-width: 52rem) {
+/* In a small window, the next step's button stays in view with the bench. */
+@media (max-width: 52rem), (max-height: 41rem) {
   figure { order: 1; margin-top: 0.75rem }
 }

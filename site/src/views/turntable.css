@@ -4,6 +4,9 @@
   cursor: grab;
   touch-action: none;
   user-select: none;
+
+  /* This is just outside the table's rim, so that a swipe from a corner scrolls the page. */
+  clip-path: circle(48.2%);
 }
 
 .turntable:active { cursor: grabbing }

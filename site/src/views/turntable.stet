@@ -3,20 +3,31 @@ import ../rules/angles { Angle }
 import ../workshop
 
 const size = 680.0
+const table_radius = 326.0
 
 // This close to the middle, the smallest movement would swing a part right round.
 const dead_radius = 30.0
 
+// How far the pointer is to the right of the table's middle, and how far above it.
+fn position_of(event: PointerEvent) -> (F64, F64) {
+  ((event.x / event.width - 0.5) * size, (0.5 - event.y / event.height) * size)
+}
+
 fn bearing_of(event: PointerEvent) -> Angle? {
-  right = (event.x / event.width - 0.5) * size
-  up = (0.5 - event.y / event.height) * size
+  (right, up) = position_of(event)
   if right.hypot(up) < dead_radius { none } else { angles.toward(right, up) }
+}
+
+// A browser may hand the table a touch that only landed near it.
+fn bearing_on_table(event: PointerEvent) -> Angle? {
+  (right, up) = position_of(event)
+  if right.hypot(up) > table_radius { none } else { bearing_of(event) }
 }
 
 // `on.hover` hears where the mouse is, and hears none when it leaves.
 pub view Turntable(label: Str, children: view(), on.hover: Angle?) {
   fn move(event: PointerEvent) {
-    on.hover(if event.touch { none } else { bearing_of(event) })
+    on.hover(if event.touch { none } else { bearing_on_table(event) })
     workshop.drag(event.id, bearing_of(event) else return)
   }
 
@@ -26,14 +37,16 @@ pub view Turntable(label: Str, children: view(), on.hover: Angle?) {
     role="img"
     aria-label={label}
     on.pointerdown={
-      if event.button == 0 { workshop.press(event.id, bearing_of(event) else return) }
+      if event.button == 0 {
+        workshop.press(event.id, bearing_on_table(event) else return)
+      }
     }
     on.pointermove={move(event)}
     on.pointerup={workshop.release(event.id)}
     on.pointercancel={workshop.release(event.id)}
     on.pointerleave={on.hover(none)}
   >
-    <circle class="table" r="326"/>
+    <circle class="table" r={table_radius}/>
     <circle class="groove" r="314"/>
     <circle class="groove" r="200"/>
     <circle class="groove" r="86"/>
