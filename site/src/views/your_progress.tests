@@ -55,7 +55,9 @@ test "the chart follows the latest flight until a choice is made, and again afte
   build_by_keys(tab)
   expect choices(tab) == ["5 blades", "Mark"]
   for button in ["Chart 5 blades", "Chart Balance"] { tab.click(button) }
-  player.save_flights(tab, List.filled(3, saved_hub(0, blades: nine_blades)))
+  other = open_tab("/")
+  other.click("9 blades")
+  player.build_hub(other, [40.0, 80.0, 120.0, 160.0, 200.0, 240.0, 280.0, 320.0])
   expect choices(tab) == ["5 blades", "Balance"]
   tab.reload()
   expect choices(tab) == ["9 blades", "Mark"]
