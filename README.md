@@ -88,10 +88,11 @@ Page tests read the figures and drawings back, and try the mouse, touch, keys, a
 - **"Least tested" goes by the way that the first blade points,** over all numbers of blades together. The petals' counts only break ties.
 - **Among equally tested starts,** the one whose gaps would face the least measured petals wins, going by the number of blades that was chosen when it was dealt. The braces face the two directions that have had the fewest braces. Each leans at random within its direction. If another tab flies a hub, this tab's is dealt again, unless you've added a blade to it.
 
-## On a small screen
+## On the screen
 
 - **Each step opens in view,** in any window of at least 568 × 280 or 320 × 480. The page scrolls to the whole table or sky, which shrinks to fit, and to a building step's heading and the button that goes on. A phone on its side has the controls beside the table, which stays in view as they scroll by. The window's size changes no angle, mark or hoop.
 - **A press outside the round table does nothing,** and a swipe from there scrolls the page. A drag that starts on the table may stray off it.
+- **While none of the table is on screen, no key changes the hub** or turns a report's. That includes Enter and Space on a building step's button, which keeps the focus as it scrolls away. The keys work again once any of the table shows.
 
 ## Looking back
 

@@ -37,7 +37,7 @@ claim never uses Storage.set except [
 ]
 
 view Page() {
-  <main on.keydown={keys.press(event)}>
+  <main on.keydown={keys.press(event)} on.keyup={keys.spare_unseen_buttons(event)}>
     <Masthead/>
     <section
       id="workshop"

@@ -1,6 +1,8 @@
 // The keyboard's shortcuts.
+import page
 import widgets/shortcuts { Command }
 import ./pilot
+import ./views/turntable
 import ./workshop { large_step, small_step }
 
 pub type Action = nudge(Int) | add_blade | next_blade | remove_blade | climb(Int)
@@ -19,17 +21,26 @@ pub const commands: List<Command<Action>> = [
 
 var listener = shortcuts.Listener()
 
-// A key that has no job in this step is left to the browser, so that the page can still scroll.
-fn applies(command: Action) -> Bool {
+// A key that has no job just now is left to the browser, so that the page can still scroll.
+fn applies(command: Action, sees_table: Bool) -> Bool {
   match command {
-    :nudge(_) => true
-    :add_blade | :next_blade | :remove_blade => workshop.step == :blades
+    :nudge(_) => sees_table
+    :add_blade | :next_blade | :remove_blade => sees_table and workshop.step == :blades
     :climb(_) => workshop.step is :flying(_)
   }
 }
 
+// A button keeps the focus as it scrolls away, and Enter or Space would still press it.
+pub fn spare_unseen_buttons(event: KeyEvent) {
+  is_press = event.key is "Enter" | " " and page.exists(".building button:focus")
+  if is_press and not turntable.is_in_view() { event.prevent_default() }
+}
+
 pub fn press(event: KeyEvent) {
-  chosen = @listener.press(event, commands.filter(command => applies(command.id))) else return
+  spare_unseen_buttons(event)
+  sees_table = turntable.is_in_view()
+  usable = commands.filter(command => applies(command.id, sees_table))
+  chosen = @listener.press(event, usable) else return
   match chosen {
     :nudge(by) => workshop.nudge(by)
     :add_blade => workshop.add_blade()

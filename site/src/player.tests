@@ -38,10 +38,7 @@ pub fn blade_count(tab: BrowserTab) -> Int { tab.count(css(".turntable .blade"))
 
 // Where each blade but the red one lies, in the order that they were placed.
 pub fn placed(tab: BrowserTab) -> List<F64> {
-  List.filled_by(
-    blade_count(tab) - 1,
-    i => offset(tab, ".turntable .blade:nth-of-type({i + 2})"),
-  )
+  List.filled_by(blade_count(tab) - 1, i => offset(tab, ".turntable .blade:nth-of-type({i + 2})"))
 }
 
 // The step's heading, and the bearing of each part that's on the table.

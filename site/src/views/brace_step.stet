@@ -57,7 +57,12 @@ pub view BraceStep(build: Build, index: BraceIndex) {
         "Tighten it"
       </button>
     } else {
-      <button id="go-on" class="primary" disabled={build.finish() is none} on.click={workshop.finish()}>
+      <button
+        id="go-on"
+        class="primary"
+        disabled={build.finish() is none}
+        on.click={workshop.finish()}
+      >
         "Tighten it and fly"
       </button>
     }

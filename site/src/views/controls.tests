@@ -57,11 +57,12 @@ fn window_sizes() -> List<(Int, Int)> {
   sizes
 }
 
-// Presses a button by its key, once the page has been scrolled down by `scroll`, or up.
+// Presses a button without scrolling to it, once the page has been scrolled down by `scroll`, or
+// up.
 fn Screen.go_on(self, button: Str, scroll: F64) {
   @tab.focus(button)
   @tab.scroll_by(css(".stage"), 0.0, scroll)
-  @tab.press("enter")
+  @tab.fire_event(button, "click")
 }
 
 test "in any window, each step opens in view, wherever the page was scrolled to" {

@@ -1,4 +1,6 @@
 // The round table that parts are laid on. It turns the pointer's position into a bearing.
+import browser
+import page
 import ../rules/angles { Angle }
 import ../workshop
 
@@ -22,6 +24,15 @@ fn bearing_of(event: PointerEvent) -> Angle? {
 fn bearing_on_table(event: PointerEvent) -> Angle? {
   (right, up) = position_of(event)
   if right.hypot(up) > table_radius { none } else { bearing_of(event) }
+}
+
+// Whether any of the round table is on the screen, which may be zoomed in on part of the window.
+pub fn is_in_view() -> Bool {
+  box = page.rect(".turntable .table") else return false
+  screen = window.visual_viewport else return false
+  radius = box.width / 2.0
+  (x, y) = (box.x + radius - screen.offset_left, box.y + radius - screen.offset_top)
+  (x - x.clamp(0.0, screen.width)).hypot(y - y.clamp(0.0, screen.height)) < radius
 }
 
 // `on.hover` hears where the mouse is, and hears none when it leaves.
