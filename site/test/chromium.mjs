@@ -103,9 +103,20 @@ class Tab {
     await this.send("Page.bringToFront")
     const left = await this.run(() => performance.timeOrigin)
     await this.send("Page.navigate", { url: `http://127.0.0.1:${server.address().port}${path}` })
-    await until(() => this.run(left =>
-      performance.timeOrigin !== left && !!document.querySelector(".stage, #elsewhere"), left))
+    await this.arriveFrom(left)
     await this.send("Page.removeScriptToEvaluateOnNewDocument", script)
+  }
+
+  async back() {
+    const left = await this.run(() => performance.timeOrigin)
+    const { entries, currentIndex } = await this.send("Page.getNavigationHistory")
+    await this.send("Page.navigateToHistoryEntry", { entryId: entries[currentIndex - 1].id })
+    await this.arriveFrom(left)
+  }
+
+  arriveFrom(left) {
+    return until(() => this.run(left =>
+      performance.timeOrigin !== left && !!document.querySelector(".stage, #elsewhere"), left))
   }
 
   texts(selector) {
