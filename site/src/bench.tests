@@ -1,6 +1,6 @@
 // Copies of a half-built hub.
-import test_tabs { BrowserTab, css, open_blank_tab, open_tab }
-import ./player { blade_count, build_hub, open_brace, place_blades, requested }
+import test_tabs { BrowserTab, css, open_blank_tab, open_tab, wait }
+import ./player { blade_count, build_hub, on_the_bench, open_brace, place_blades, requested }
 
 with test_tabs
 
@@ -18,9 +18,9 @@ fn open_second_brace(tab: BrowserTab) {
 }
 
 // A copy of a tab starts with what the first one's session held.
-fn open_with_bench(kept: Text?) -> BrowserTab {
+fn open_with_bench(session: Text?) -> BrowserTab {
   tab = open_blank_tab()
-  tab.store(:session, "bench", kept)
+  tab.store(:session, "bench", session)
   tab.visit("/")
   tab
 }
@@ -35,4 +35,92 @@ test "a copy of a tab gets a new hub when the first one flies, and that one coun
   expect has_new_hub(second) and [hubs_flown(first), hubs_flown(second)] == ["1", "1"]
   build_hub(second, even)
   expect [hubs_flown(first), hubs_flown(second)] == ["2", "2"]
+}
+
+// A perfect hub at its second brace, as the last version of the page kept it.
+const older_bench =
+  `{"brace":1,"build":{"heading":100,"blade_count":5,"loose":[720,1440,2160,2880],`
+    + `"braces":[{"root":0,"requested":600,"opening":600},`
+    + `{"root":1800,"requested":1200,"opening":1200}]}}`
+
+type Meanwhile = nothing | changed | looking_back | not_open | not_open_until_cleared
+
+test "whatever became of a copy, it gives way once the hub has flown, and a separate hub stays" {
+  set_time_limit(120s)
+  separate = player.open_with([player.saved_hub(0)])
+  place_blades(separate, even)
+  its_own = on_the_bench(separate)
+  is_older = each(false, true)
+  first = open_with_bench(if is_older { older_bench } else { none })
+  if not is_older { open_second_brace(first) }
+  session = if is_older { some(Text(older_bench)) } else { first.stored(:session, "bench") }
+
+  meanwhile = Meanwhile.all[each(0..5)]
+  early = if meanwhile is :not_open | :not_open_until_cleared {
+    none
+  } else {
+    some(open_with_bench(session))
+  }
+
+  if early is some(tab) and meanwhile != :nothing {
+    for button in ["Nudge clockwise", "Back", "Back", "Remove", "9 blades"] { tab.click(button) }
+    if meanwhile == :looking_back { tab.click("Open No. 1") }
+  }
+
+  for button in ["Tighten it and fly", "Skip to the report"] { first.click(button) }
+  if meanwhile == :not_open_until_cleared {
+    for button in ["Clear the logbook", "Clear it"] { first.click(button) }
+  }
+
+  second = early else open_with_bench(session)
+  if meanwhile == :looking_back { second.click("Back to the bench") }
+  expect has_new_hub(second)
+  second.reload()
+  expect has_new_hub(second) and on_the_bench(separate) == its_own
+  expect first.is_visible("Who needs a protractor?")
+  expect hubs_flown(second) == if meanwhile == :not_open_until_cleared { "0" } else { "2" }
+}
+
+test "a hub that flies twice, because storage had no room to tell of it, is listed once" {
+  set_time_limit(120s)
+  first = open_tab("/")
+  open_second_brace(first)
+  second = open_with_bench(first.stored(:session, "bench"))
+  second.press("shift+right")
+  first.set_storage_full(true)
+  for button in ["Tighten it and fly", "Skip to the report"] { first.click(button) }
+  first.set_storage_full(false)
+  wait(1s)
+  second.click("Tighten it and fly")
+
+  // The first tab's next flight saves the one that was waiting, which is the one that counts.
+  first.click("Build another hub")
+  build_hub(first, even)
+  second.reload()
+  expect second.texts(css("tbody td:last-child")) == ["100", "100"]
+}
+
+test "hubs that were dealt separately each count, however alike they are" {
+  set_time_limit(120s)
+  first = open_tab("/")
+  open_second_brace(first)
+
+  // By a freak, the second tab is dealt the same heading and braces, and builds the same hub.
+  second = open_tab("/")
+  open_second_brace(second)
+  (ours, theirs) =
+    (first.stored(:session, "bench") else "", second.stored(:session, "bench") else "")
+  twin = open_with_bench(theirs.replace(parts_of(theirs), parts_of(ours)))
+  expect on_the_bench(twin) == on_the_bench(first)
+  for tab in [first, twin] { tab.click("Tighten it and fly") }
+  expect [hubs_flown(first), hubs_flown(twin)] == ["2", "2"]
+}
+
+// A kept hub's text, from its heading to its braces.
+fn parts_of(session: Str) -> Text {
+  session.cut_text(`"heading"`).1?.cut_text("}]").0 else panic("there's no hub")
+}
+
+test "flights that were saved twice by the last version keep their numbers" {
+  expect hubs_flown(player.open_with(List.filled(2, player.saved_hub(0)))) == "2"
 }
