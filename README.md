@@ -57,7 +57,12 @@ The proofs cover how each answer is worked out. Unless a rule below says otherwi
 - Proved: adding a flight asks for one save, of that hub, however many flights there are. Its only other uses of storage are to note its place and to hold it until it's saved. A new flight is placed after those that could be read, after the last place that was noted, and no earlier than the clock. Flights are sorted by place with none lost. A best mark is the highest among the hubs with that many blades.
 - Only tested, with up to 600 flights: every hub that you finish is logged, the save keeps the other flights, and they're all read back. No code in logbook.stet or bench.stet adds or removes one except to log a hub or to clear them all.
 - Only tested: flights are listed in the order that they flew, even when storage refuses or is slow, or the clock is wrong.
-- Only tested: a finished hub can't be finished again. The browser's Back button, or a copy of the tab, gets round that (REVIEWS.md, bug 2).
+
+**Each hub counts once.**
+- Proved: no work on a hub changes the id that it was dealt, and it's logged under that id. Of the saved flights, just one counts for each id, and all those that have no id do.
+- Only tested: the one that counts is the first, hubs that are dealt separately get different ids, and a copy of a flown hub gives way to a new one.
+
+**Scrolling, and keys that are pressed out of the table's sight, never change a hub.** This is only tested, as is all of "On the screen" below.
 
 **Every flight is in just one of "Lately" and "Before".**
 - Proved: the logbook divides into its last 20 flights and all those before them, with none lost, repeated or out of order.
@@ -71,7 +76,7 @@ The proofs cover how each answer is worked out. Unless a rule below says otherwi
 
 It's also proved that a press picks no blade but the nearest one that can move, and that a press on the red blade picks none more than 12° away. Marking a hub, and working out its shake and its gaps' figures, never panic. The other proofs don't rule out a panic. Those on looking back, and on clearing and adding to the logbook, rely on Stet's experimental model of a page. The compiler lets only logbook.stet and bench.stet use the browser's storage.
 
-Page tests read the figures and drawings back, and try the mouse, touch, keys, a small screen, a hidden tab, reloads, two tabs, and storage that's damaged or full. site/test/storage.mjs plays the built page in Chromium, with storage that refuses or is slow, and a wrong clock. Two tabs that save at the same moment and a killed browser have only been tried by hand.
+Page tests read the figures and drawings back, and try the mouse, touch, keys, a small screen, a hidden tab, reloads, two tabs, and storage that's damaged or full. The scripts in site/test/ play the built page in Chromium, with storage that refuses or is slow, a wrong clock, and the Back button. Two tabs that save at the same moment and a killed browser have only been tried by hand.
 
 ## What the brief left open
 
@@ -83,6 +88,8 @@ Page tests read the figures and drawings back, and try the mouse, touch, keys, a
 - **A hub is logged as it takes off,** the way that it lay on the bench. Flying it again doesn't log it again. A hub that isn't finished outlasts a reload, but not the closing of its tab.
 - **A flight that can't be read** is left out, with a notice, and stays in storage until the logbook is cleared. One that there's no room for gets a notice too. It's saved with that tab's next flight, and is lost if the tab is reloaded or closed first. The bench waits up to 3 s for the logbook before it deals.
 - **A new flight comes after all that flew before it,** whether or not they can be read. One that's flown while the logbook can't be read also waits in its tab until it's saved, so it outlasts a reload, but not the closing of that tab. A flight can be misplaced only if three things go wrong together: an earlier one can't be read, the browser hasn't kept the note of that one's place, and the clock has been set back.
+- **Once a hub has flown, every copy of it gives way to a newly dealt hub,** changed since or not. Copies come from the Back button, or from copying a tab. Hubs that were dealt separately each count, however alike they are. One that an earlier version left half built has no id, so it goes by its exact heading and the braces that it was dealt.
+- **Storage can't always tell a tab that its hub has flown.** The tab learns that from the logbook, or from a note of the last 100 hubs' ids. That note, and the last flight's place, are all that outlast clearing. If neither has the hub, as when storage is full or blocked, the copy stays and can be flown. Should both flights then reach the logbook, only the first counts.
 - **An angle belongs to the petal that its middle faced.** A petal's length is its median error, drawn up to 8° either way. The dots are the latest 200 angles.
 - **A habit is named only when it's sure.** In a family of n angles, one side's lead is the number that lean that way, less all the others, exact ones included. Under six angles, it's "Too early to say". A lead of 3√n or more is a habit, "You stretch these" or "You squeeze these", which takes at least nine angles. Otherwise a lead of 2√n or more is "Leaning wide, but it may be luck" or "Leaning narrow, but it may be luck", and is drawn more faintly. Anything less is "No clear habit". That goes for all three choices of angles to show.
 - **"Least tested" goes by the way that the first blade points,** over all numbers of blades together. The petals' counts only break ties.

@@ -21,7 +21,7 @@ claim before logbook.clear() { dialog.confirm returned true }
 // Only finishing a hub adds to it, and what's added is the hub that was finished.
 claim never uses logbook.record except [workshop.finish]
 
-claim before logbook.record(hub) {
+claim before logbook.record(hub, _) {
   any Build.finish(_) returned finished { finished == hub }
 }
 
@@ -29,7 +29,7 @@ claim before logbook.record(hub) {
 // `storage.records` saves by itself, so package.stet keeps those to logbook.stet.
 claim never uses Storage.set except [
   logbook.clear,
-  logbook.number_flight,
+  logbook.note_takeoff,
   logbook.hold,
   logbook.forget_held,
   bench.keep,

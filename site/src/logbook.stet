@@ -2,14 +2,17 @@
 import json { Json }
 import page
 import storage
-import ./rules/entries { Entry, next_entry, oldest_first }
-import ./rules/hub { Hub }
+import ./rules/entries { Entry, next_entry, oldest_first, once_each }
+import ./rules/hub { Hub, HubId }
 
 // Each flight has a key of its own, so saving one can't overwrite another.
 live flights = storage.records<Entry>("flights")
 
 // The browser keeps this apart from the flights, and gives it at once even when it won't give them.
-data Takeoffs is Json { last_number: Int = 0 }
+// It outlasts clearing, since a copy of a hub can.
+data Takeoffs is Json { last_number: Int = 0, latest_ids: List<HubId> = [] }
+
+const ids_noted = 100
 
 live takeoffs = storage.slot("takeoffs", Takeoffs {}, shows_notice: false)
 
@@ -38,7 +41,11 @@ fn read_old_list(text: Str) -> Logbook? {
 
 live old_list = storage.slot("logbook", Logbook {}, from_text: read_old_list)
 
-pub live hubs = @old_list.value.hubs + oldest_first(@flights.all.values()).map(entry => entry.hub)
+live counted = once_each(oldest_first(@flights.all.values()))
+pub live hubs = @old_list.value.hubs + @counted.map(entry => entry.hub)
+
+// The hubs that are known to have flown, in any tab.
+pub live flown_ids = Set.of(@counted.map(entry => entry.id()) + @takeoffs.value.latest_ids)
 
 // Until this is false, `hubs` may be missing some.
 pub live is_loading = @flights.is_loading
@@ -48,20 +55,22 @@ pub live has_left_some_out = @flights.is_unavailable
   or @old_list.is_unreadable
   or @old_list.value.has_damage
 
-pub fn record(hub: Hub) {
+pub fn record(hub: Hub, id: HubId) {
   // However many flights there are, it saves this one, and can't remove or change another.
-  claim never uses Storage except [save, number_flight, hold]
+  claim never uses Storage except [save, note_takeoff, hold]
   claim save.calls.size == 1
-  claim before save(_, entry) { entry.hub == hub }
+  claim before save(_, entry) { entry.hub == hub and entry.hub_id == id }
 
-  (key, entry) = (page.uuid(), number_flight(hub))
+  (key, entry) = (page.uuid(), note_takeoff(hub, id))
   save(key, entry)
   if @flights.is_loading or @flights.is_unavailable { hold(key, entry) }
 }
 
-fn number_flight(hub: Hub) -> Entry {
-  entry = next_entry(@flights.all.values(), @takeoffs.value.last_number, Clock.now(), hub)
-  @takeoffs.set(Takeoffs { last_number: entry.number })
+fn note_takeoff(hub: Hub, id: HubId) -> Entry {
+  entry = next_entry(@flights.all.values(), @takeoffs.value.last_number, Clock.now(), hub, id)
+  ids = @takeoffs.value.latest_ids + [id]
+  latest_ids = ids[max(ids.size - ids_noted, 0)..]
+  @takeoffs.set(Takeoffs { last_number: entry.number, latest_ids })
   entry
 }
 

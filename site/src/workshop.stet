@@ -1,4 +1,5 @@
 // What's on the bench, and everything that the player can do to it.
+import page
 import ./bench { Unfinished }
 import ./logbook
 import ./pilot
@@ -47,7 +48,7 @@ live handle: Angle? = match @step {
 fn usual_blade_count() -> BladeCount { logbook.hubs.last()?.blade_count() else 5 }
 
 fn deal(blade_count: BladeCount) -> Build {
-  plan.next_build(logbook.hubs, blade_count, Random.below(1_000_000_000))
+  plan.next_build(logbook.hubs, blade_count, Random.below(1_000_000_000), page.uuid())
 }
 
 task open_the_bench {
@@ -95,6 +96,15 @@ task follow_the_logbook {
   if @build.loose.is_empty() { @build = deal(@build.blade_count) }
 }
 
+// The Back button, or a copy of the tab, can keep a hub on the bench after it has flown.
+task give_way_to_a_new_hub {
+  run while @bench_step is :blades | :brace(_) and logbook.flown_ids.has(@build.id())
+
+  @build = deal(@build.blade_count)
+  @selected = none
+  if edit @old_flight is some(opened) { opened.left_at = :blades } else { go_to(:blades) }
+}
+
 pub fn go_to(next: Step) {
   @step = next
   @grip = none
@@ -110,9 +120,10 @@ pub fn finish() {
   // One press logs one flight at most, and no hub takes off from the bench without being logged.
   claim logbook.record.calls.size <= 1
   claim before take_off(flown) { logbook.record(hub: flown) called }
+  claim before logbook.record(_, id) { id == old @build.id() }
 
   hub = @build.finish() else return
-  logbook.record(hub)
+  logbook.record(hub, @build.id())
   take_off(hub)
 }
 

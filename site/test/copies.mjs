@@ -30,3 +30,12 @@ test("going back to a hub that has flown finds a new one", async () => {
   notEqual(eighth((await tab.bearings(".turntable .blade"))[0]), eighth(flown))
   equal(await tab.texts(".flower .total"), ["7"])
 })
+
+test("it finds a new one even if the logbook has been cleared since", async () => {
+  const tab = await openTab()
+  await flyOnSecondVisit(tab)
+  for (const button of ["Clear the logbook", "Clear it"]) await tab.click(button)
+  await until(async () => (await tab.texts(".stats")).length === 0)
+  await tab.saved()
+  await backToBareHub(tab)
+})

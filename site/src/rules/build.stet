@@ -1,7 +1,7 @@
 // A hub that's still on the bench.
 import json { Json }
 import ./angles { Angle, degree, distance, half_turn, wrap }
-import ./hub { BladeCount, Brace, Hub, Opening, braces_per_hub }
+import ./hub { BladeCount, Brace, Hub, HubId, Opening, braces_per_hub, id_by_deal }
 
 // Blades that are closer than this overlap, and can't be bolted down.
 pub const clearance = 18 * degree
@@ -22,6 +22,7 @@ pub type Build {
   pub readonly loose: List<Angle>,
   pub readonly braces: List<Brace>,
   aside: List<Angle> = [],
+  dealt_id: HubId? = none,
 }
   claim @loose.size < @blade_count and @braces.size == braces_per_hub
   // No blade stays aside while there's room for it.
@@ -38,15 +39,18 @@ pub type Build {
       @braces[i].root == dealt.root and @braces[i].requested == dealt.requested
     }
   }
+  // Nor can it make this another hub.
+  claim every method { @dealt_id == old @dealt_id }
 
 pub Build is Json
 
-pub fn Build.new(heading: Angle, blade_count: BladeCount, braces: [Brace]) -> Build {
+pub fn Build.new(heading: Angle, blade_count: BladeCount, braces: [Brace], id: HubId) -> Build {
   require braces.size == braces_per_hub
 
-  Build { heading, blade_count, loose: [], braces }
+  Build { heading, blade_count, loose: [], braces, dealt_id: id }
 }
 
+pub fn Build.id(self) -> HubId { @dealt_id else id_by_deal(@heading, @braces) }
 pub fn Build.bearing(self, offset: Angle) -> Angle { wrap(@heading + offset) }
 pub fn Build.offset(self, bearing: Angle) -> Angle { wrap(bearing - @heading) }
 pub fn Build.blades_left(self) -> Int { @blade_count - 1 - @loose.size }

@@ -1,6 +1,6 @@
 fn build_with(loose: [Angle], count: BladeCount = 5) -> Build {
   brace = Brace { root: 0, requested: 600, opening: folded }
-  var build = Build(3000, count, [brace, brace])
+  var build = Build(3000, count, [brace, brace], "id")
   for offset in loose { _ = build.add_blade(offset) }
   build
 }

@@ -1,20 +1,22 @@
 // The logbook's entries. Each is saved by itself, so it has a number that gives its place.
 import json { Json }
-import ./hub { Hub }
+import ./hub { Hub, HubId, id_by_deal }
 
 // Numbers rise from flight to flight, but not by one. Two tabs that save at the same moment can
 // give their entries the same number.
-pub data Entry is Json { number: Int, hub: Hub }
+pub data Entry is Json { number: Int, hub: Hub, hub_id: HubId? = none }
+
+pub fn Entry.id(self) -> HubId { @hub_id else id_by_deal(@hub.heading, @hub.braces) }
 
 // A tab can't always read every earlier flight, so it also goes by the last number that any tab
 // noted down, and by the clock. Any one of the three is enough to put the new flight last.
-pub fn next_entry(readable: [Entry], last_number: Int, now: Moment, hub: Hub) -> Entry {
-  claim result.hub == hub
+pub fn next_entry(readable: [Entry], last_number: Int, now: Moment, hub: Hub, id: HubId) -> Entry {
+  claim result.hub == hub and result.hub_id == id
   claim every entry in readable { entry.number < result.number }
   claim last_number < result.number and now.ms() <= result.number
 
   highest = max(readable.map(entry => entry.number).max() else 0, last_number)
-  Entry { number: max(highest + 1, now.ms()), hub }
+  Entry { number: max(highest + 1, now.ms()), hub, hub_id: id }
 }
 
 // The heading breaks a tie, so that the order doesn't depend on which entry a tab heard of first.
@@ -23,6 +25,44 @@ pub fn oldest_first(entries: [Entry]) -> List<Entry> {
   claim every i in 1..result.size { result[i - 1].number <= result[i].number }
 
   entries.sorted_by(entry => (entry.number, entry.hub.heading))
+}
+
+// Two copies of a hub can both fly, if storage doesn't tell the second of the first. Only the first
+// counts. Entries that earlier versions saved all stay, so that they keep their numbers.
+pub fn once_each(entries: [Entry]) -> List<Entry> {
+  // No hub is listed twice, and none is lost or made up.
+  claim every id: HubId {
+    times_listed(result, id) == min(times_listed(entries, id), 1)
+  }
+
+  claim every entry in result { entries.has(entry) }
+  claim result.filter(entry => entry.hub_id is none)
+    == entries.filter(entry => entry.hub_id is none)
+
+  var firsts = List<Entry>(), seen = Set<HubId>()
+  for at, entry in entries {
+    invariant every id: HubId {
+      times_listed(firsts, id) == min(times_listed(entries[..at], id), 1)
+        and seen.has(id) == (times_listed(firsts, id) == 1)
+    }
+
+    invariant every first in firsts { entries.has(first) }
+    invariant firsts.filter(it => it.hub_id is none)
+      == entries[..at].filter(it => it.hub_id is none)
+
+    if entry.hub_id is some(id) {
+      if seen.has(id) { continue }
+      seen.add(id)
+    }
+
+    firsts.push(entry)
+  }
+
+  firsts
+}
+
+spec fn times_listed(entries: [Entry], id: HubId) -> Int {
+  entries.count(entry => entry.hub_id == id)
 }
 
 // The place in `hubs`, counting from 1, of a flight that was listed as `number`. It moves if

@@ -18,6 +18,14 @@ pub fn Brace.error(self) -> Int { @opening - @requested }
 // Where the swinging arm lies on the hub.
 pub fn Brace.arm(self) -> Angle { wrap(@root + @opening) }
 
+// Each hub gets an id as it's dealt, which every copy of it shares.
+pub type HubId = Text
+
+// Earlier versions gave no ids, so their hubs go by all that was dealt, which no player can change.
+pub fn id_by_deal(heading: Angle, braces: [Brace]) -> HubId {
+  "{heading} {braces.map(brace => "{brace.root} {brace.requested}").join(" ")}"
+}
+
 pub type Hub {
   pub readonly heading: Angle,
   pub readonly blades: List<Angle>,

@@ -3,13 +3,13 @@ import random { Rng }
 import ./angles { Angle, degree, full_turn, wrap }
 import ./build { Build, folded }
 import ./directions { Direction, direction_of, half_width }
-import ./hub { BladeCount, Brace, Hub, Opening }
+import ./hub { BladeCount, Brace, Hub, HubId, Opening }
 import ./readings { Reading }
 
 // Each hub gets one sharp brace and one blunt one. A right angle would be too easy.
 const sharp_degrees = [20, 25, 30, 35, 40, 45, 50, 55, 60, 65, 70, 75, 80]
 
-pub fn next_build(flown: [Hub], blade_count: BladeCount, seed: Int) -> Build {
+pub fn next_build(flown: [Hub], blade_count: BladeCount, seed: Int, id: HubId) -> Build {
   // No direction has had fewer hubs start in it than the one that's chosen.
   claim every other: Direction {
     flown.count(hub => direction_of(hub.heading) == direction_of(result.heading))
@@ -31,7 +31,7 @@ pub fn next_build(flown: [Hub], blade_count: BladeCount, seed: Int) -> Build {
   seen = readings.of_hubs(flown)
   heading = choose_heading(flown, seen.filter(it => it.part == :gap), blade_count, edit rng)
   braces = choose_braces(heading, seen.filter(it => it.part == :brace), edit rng)
-  Build(heading, blade_count, braces)
+  Build(heading, blade_count, braces, id)
 }
 
 // The way that a brace's middle would point on the screen, if it were opened exactly.

@@ -10,13 +10,13 @@ fn built_exactly(build: Build) -> Hub {
 
 test "a hub starts in the one direction that's been left out" (skipped: Direction, seed: Int) {
   flown = Direction.all.filter(it => it != skipped).map(it => hub_of(even_five, heading: it.center))
-  expect direction_of(next_build(flown, 7, seed).heading) == skipped
+  expect direction_of(next_build(flown, 7, seed, "id").heading) == skipped
 }
 
 test "over many hubs, no direction falls behind" (count: BladeCount, seed: u16) {
   var flown = List<Hub>()
   for round in 0..16 {
-    flown.push(built_exactly(next_build(flown, count, Int(seed) + round)))
+    flown.push(built_exactly(next_build(flown, count, Int(seed) + round, "id")))
   }
 
   braces = readings.of_hubs(flown).filter(it => it.part == :brace)
@@ -27,7 +27,7 @@ test "over many hubs, no direction falls behind" (count: BladeCount, seed: u16) 
 test "a tie goes to the start whose gaps fill in the flower" (seed: Int) {
   // The first hub's five gaps leave three petals empty.
   first = hub_of(even_five)
-  second = built_exactly(next_build([first], 5, seed))
+  second = built_exactly(next_build([first], 5, seed, "id"))
   gaps = readings.of_hubs([first, second]).filter(it => it.part == :gap)
   expect count_by_direction(gaps).count(it => it == 0) <= 1
 }
@@ -51,7 +51,7 @@ test "no start that's as little tested would put its gaps in emptier petals" (
   seed: Int,
 ) {
   flown = history.map(sketch => sketch.hub())
-  chosen = next_build(flown, count, seed).heading
+  chosen = next_build(flown, count, seed, "id").heading
   fewest = gaps_measured(flown, chosen, count)
   for eighths in 0..8 {
     other = wrap(chosen + 450 * eighths)
@@ -62,7 +62,7 @@ test "no start that's as little tested would put its gaps in emptier petals" (
 }
 
 test "starts and braces lean to both sides of their directions" {
-  builds = List.filled_by(100, seed => next_build([], 5, seed))
+  builds = List.filled_by(100, seed => next_build([], 5, seed, "id"))
   middles = builds.flat_map(build => {
     build.braces.map(brace => build.bearing(wrap(brace.root + brace.requested / 2)))
   })
@@ -76,7 +76,7 @@ test "starts and braces lean to both sides of their directions" {
 test "a new hub has one blade, and folded braces that ask for a sharp and a blunt angle" (
   seed: Int,
 ) {
-  build = next_build([], 9, seed)
+  build = next_build([], 9, seed, "id")
   expect build.blades_left() == 8 and build.braces.all(brace => brace.opening == folded)
   expect 200 <= build.braces[0].requested <= 800 and 1000 <= build.braces[1].requested <= 1600
 }
