@@ -119,6 +119,20 @@ The report offers "Tenths" and "Whole degrees". It starts on "Tenths", and your 
 - **With five or nine blades, a gap's miss is its figure less 72° or 40°.** With seven, it's the miss from 51.4° that "Tenths" gives, to the nearest degree, and a half goes up: +0.5° reads "+1°", and −0.5° reads "0°". So a perfect seven has no misses, even where a gap reads 52°.
 - **A brace's "Set to" goes to the nearest degree,** and a half goes up. Its miss is that figure less the angle that was asked for.
 
+## Known limits
+
+The reviews found these, and they stay as they are. REVIEWS.md has the details.
+
+- **Spacing every blade a little short can rightly read as "You squeeze these" in every direction.** The gaps still total 360°, but most of them are narrow and only the last is wide.
+- **Luck can earn a verdict or a habit.** In simulations, 8% of players who never changed were told that they'd improved or slipped at some time in 100 flights, and 2 to 3% of those with only random errors were told of a habit within 30 hubs.
+- **A swipe that starts on the table moves a blade,** and there's no undo. If the page misses the mouse button's release, the blade follows the pointer until the next click.
+- **"Nudge clockwise" is cut off** in a window that's 280 px wide or less.
+- **A reload deals a hub with no blades added afresh,** and forgets the number of blades that you chose for it.
+- **A flight that there was no room for** isn't saved just because there's room again. It outlasts another tab's clearing, and comes back with its own tab's next flight.
+- **If no saved flight can be read,** the notice stays, and there's no "Clear the logbook" until you've flown another.
+- **Clearing can be undone** by a reload straight after clearing a large logbook, once you accept the browser's warning. Flights that the first version saved can also come back if the browser is killed just after.
+- **A tab that still runs the first version** files its flights among the oldest.
+
 ## The code
 
 site/src/rules/ has the rules and their claims, with no vars or views. workshop.stet and pilot.stet hold the page's state, logbook.stet and bench.stet keep it in the browser, and site/src/views/ draws it. The claims about what any handler may do are at the top of app.stet. Each file's tests are next to it.
