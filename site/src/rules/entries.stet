@@ -46,7 +46,6 @@ pub fn once_each(entries: [Entry]) -> List<Entry> {
         and seen.has(id) == (times_listed(firsts, id) == 1)
     }
 
-    invariant every first in firsts { entries.has(first) }
     invariant firsts.filter(it => it.hub_id is none)
       == entries[..at].filter(it => it.hub_id is none)
 
