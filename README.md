@@ -54,15 +54,15 @@ The proofs cover how each answer is worked out. Unless a rule below says otherwi
 
 **The logbook keeps every flight until you clear it.** Most of this is only tested.
 - Proved, for the whole page: the logbook is asked to clear itself only after a yes in a dialog, and to add a hub only as that's finished. Finishing logs the hub at most once, just as it was built, and before it takes off.
-- Proved: adding a flight asks for one save, of that hub, however many flights there are. Its only other uses of storage are to note its place and to hold it until it's saved. A new flight is placed after those that could be read, after the last place that was noted, and no earlier than the clock. Flights are sorted by place with none lost. A best mark is the highest among the hubs with that many blades.
-- Only tested, with up to 600 flights: every hub that you finish is logged, the save keeps the other flights, and they're all read back. No code in logbook.stet or bench.stet adds or removes one except to log a hub or to clear them all.
+- Proved: adding a flight asks for one save, of that hub, however many flights there are. It uses storage in just two other steps, which are only tested: noting its place and id, and holding it until it's saved. A new flight is placed after those that could be read, after the last place that was noted, and no earlier than the clock. Flights are sorted by place with none lost. A best mark is the highest among the hubs with that many blades.
+- Only tested, with up to 600 flights: every hub that you finish is logged, the save keeps the other flights, and they're all read back. No code in logbook.stet or bench.stet adds or removes one except to log a hub, to save one that was held, or to clear them all.
 - Only tested: flights are listed in the order that they flew, even when storage refuses or is slow, or the clock is wrong.
 
 **Each hub counts once.**
 - Proved: no work on a hub changes the id that it was dealt, and it's logged under that id. Of the saved flights, just one counts for each id, and all those that have no id do.
 - Only tested: the one that counts is the first, hubs that are dealt separately get different ids, and a copy of a flown hub gives way to a new one.
 
-**Scrolling, and keys that are pressed out of the table's sight, never change a hub.** This is only tested, as is all of "On the screen" below.
+**Scrolling from outside the table, or pressing keys while it's out of sight, never changes a hub.** This is only tested, as is all of "On the screen" below.
 
 **Every flight is in just one of "Lately" and "Before".**
 - Proved: the logbook divides into its last 20 flights and all those before them, with none lost, repeated or out of order.
@@ -109,7 +109,7 @@ Looking back changes nothing: not the logbook, a mark, the flower's readings or 
 - **"Your progress" has a dot for each flight with the chosen number of blades,** which follows your latest flight until you choose. It shows Mark, Evenness, Balance or Braces. The scale runs up to 100, from the multiple of 20 that's at or below the lowest dot, and from 80 at most. Past 50 flights, the first ten and the latest ten each keep a fifth of the width, and those between are packed closer.
 - **Its verdict takes 20 such flights.** Each of the first ten is paired with each of the latest ten. It's "You've improved" if the later mark is higher in at least 85 of those 100 pairs, "You've slipped" if it's lower in at least 85, and otherwise "No clear change". Equal marks count for neither. Each ten's median is halfway between its middle two marks, and isn't rounded.
 - **A logbook row opens that flight's report,** with its number and the hub lying as it was built. Hoops aren't logged, so it gives them only once you've flown it again.
-- **"Back to the bench" brings back the hub that was there,** at the same step. If the row was opened from a new hub's flight or report, it deals the next hub. An old flight closes in the same way when it's no longer in the logbook, as when any tab clears that. A hub with no blades added is still dealt again if another tab flies one meanwhile.
+- **"Back to the bench" brings back the hub that was there,** at the same step, unless a copy of it has flown meanwhile. If the row was opened from a new hub's flight or report, it deals the next hub. An old flight closes in the same way when it's no longer in the logbook, as when any tab clears that. A hub with no blades added is still dealt again if another tab flies one meanwhile.
 
 ## Whole degrees
 

@@ -121,6 +121,12 @@ fn parts_of(session: Str) -> Text {
   session.cut_text(`"heading"`).1?.cut_text("}]").0 else panic("there's no hub")
 }
 
+test "a copy gives way even if its hub flew in the last version, which gave no ids" {
+  heading = each(100, 101)
+  _ = player.open_with([player.saved_hub(heading, misses: (30, 0))])
+  expect has_new_hub(open_with_bench(older_bench)) == (heading == 100)
+}
+
 test "flights that were saved twice by the last version keep their numbers" {
   expect hubs_flown(player.open_with(List.filled(2, player.saved_hub(0)))) == "2"
 }

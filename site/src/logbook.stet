@@ -56,7 +56,7 @@ pub live has_left_some_out = @flights.is_unavailable
   or @old_list.value.has_damage
 
 pub fn record(hub: Hub, id: HubId) {
-  // However many flights there are, it saves this one, and can't remove or change another.
+  // However many flights there are, it saves just this one.
   claim never uses Storage except [save, note_takeoff, hold]
   claim save.calls.size == 1
   claim before save(_, entry) { entry.hub == hub and entry.hub_id == id }
