@@ -1,12 +1,12 @@
 // Copies of a half-built hub.
 import test_tabs { BrowserTab, css, open_blank_tab, open_tab, wait }
-import ./player { blade_count, build_hub, on_the_bench, open_brace, place_blades, requested }
+import ./player {
+  blade_count, build_hub, clear_the_logbook, even, hubs_flown, on_the_bench, open_brace,
+  place_blades, requested,
+}
 
 with test_tabs
 
-const even = [72.0, 144.0, 216.0, 288.0]
-
-fn hubs_flown(tab: BrowserTab) -> Text { tab.texts(css(".stats dd")).first() else "0" }
 fn has_new_hub(tab: BrowserTab) -> Bool { blade_count(tab) == 1 and tab.is_visible("Add") }
 
 fn open_second_brace(tab: BrowserTab) {
@@ -68,10 +68,7 @@ test "whatever became of a copy, it gives way once the hub has flown, and a sepa
   }
 
   for button in ["Tighten it and fly", "Skip to the report"] { first.click(button) }
-  if meanwhile == :not_open_until_cleared {
-    for button in ["Clear the logbook", "Clear it"] { first.click(button) }
-  }
-
+  if meanwhile == :not_open_until_cleared { clear_the_logbook(first) }
   second = early else open_with_bench(session)
   if meanwhile == :looking_back { second.click("Back to the bench") }
   expect has_new_hub(second)

@@ -1,31 +1,27 @@
 import test_tabs { BrowserTab, css }
-import ./player { on_the_bench, open_with, place_blades, placed, saved_hub }
+import ./player { Work, jumbled_nine, on_the_bench, open_with, placed, saved_hub, set_four_aside }
 
 with test_tabs
 
-const nine = [40.0, 80.0, 120.0, 160.0, 200.0, 240.0, 280.0, 320.0]
-
-// Five blades are on, and four are set aside. The logbook has two pages.
-fn open_with_four_aside() -> BrowserTab {
+// The logbook has two pages, so the table can be scrolled out of sight. Four blades are set aside.
+fn open_long_page() -> BrowserTab {
   tab = open_with(List.filled_by(20, i => saved_hub(i * 100)))
   tab.resize(1280, 900)
-  tab.click("9 blades")
-  place_blades(tab, nine)
-  tab.click("5 blades")
+  set_four_aside(tab)
   tab
 }
 
 test "down at the logbook, the keys leave the hub alone, and they work again at the table" {
   set_time_limit(120s)
-  tab = open_with_four_aside()
+  tab = open_long_page()
   tab.hover("Next page")
   tab.focus("Next page")
   for key in ["right", "n", "backspace", "a"] { tab.press(key) }
   tab.hover(css("h1"))
   tab.click("9 blades")
-  expect placed(tab) == nine
+  expect placed(tab) == jumbled_nine
   tab.press("right")
-  expect player.selected_offset(tab) == 320.3
+  expect player.selected_offset(tab) == 160.3
 }
 
 // Scrolls until this many pixels of the round table show at the top of the window.
@@ -34,8 +30,6 @@ fn leave_showing(tab: BrowserTab, pixels: F64) {
   box = tab.bounding_box(css(".turntable .table"))
   tab.scroll_by(css(".stage"), 0.0, box.y + box.height - pixels)
 }
-
-type Work = adding | spacing | bracing | reading
 
 // The buttons that may have the focus, having been clicked last.
 fn buttons_for(work: Work) -> List<Text> {
@@ -49,7 +43,7 @@ fn buttons_for(work: Work) -> List<Text> {
 
 test "at any step, no key changes the hub until some of the table is in view" {
   set_time_limit(240s)
-  tab = open_with_four_aside()
+  tab = open_long_page()
   work = Work.all[each(0..4)]
   match work {
     :adding => for button in ["9 blades", "Remove"] { tab.click(button) }
@@ -69,7 +63,7 @@ test "at any step, no key changes the hub until some of the table is in view" {
     }
   }
 
-  if work == :spacing { expect player.selected_offset(tab) == 160.0 }
+  if work == :spacing { expect player.selected_offset(tab) == 80.0 }
   leave_showing(tab, 3.0)
   tab.press("right")
   expect on_the_bench(tab) != before
@@ -77,9 +71,9 @@ test "at any step, no key changes the hub until some of the table is in view" {
 
 test "a focused button takes Enter and Space while the table is in view" {
   set_time_limit(120s)
-  tab = open_with_four_aside()
+  tab = open_long_page()
   tab.focus("Nudge clockwise")
   leave_showing(tab, 3.0)
   for key in ["enter", "space"] { tab.press(key) }
-  expect player.selected_offset(tab) == 160.6
+  expect player.selected_offset(tab) == 80.6
 }

@@ -1,5 +1,7 @@
 import test_tabs { BrowserTab, css, open_blank_tab, open_tab, wait }
-import ./player { build_by_keys, heading, open_with, open_with_old_list, saved_hub }
+import ./player {
+  build_by_keys, clear_the_logbook, heading, hubs_flown, open_with, open_with_old_list, saved_hub,
+}
 
 with test_tabs
 
@@ -7,8 +9,6 @@ const left_out = "Some flights couldn't be read, and are left out."
 
 // Which eighth of the circle the first blade points into, counting clockwise from straight up.
 fn eighth(tab: BrowserTab) -> Int { ((heading(tab) + 22.5) / 45.0).floor().to_int_clamped() % 8 }
-
-fn hubs_flown(tab: BrowserTab) -> Text { tab.texts(css(".stats dd")).first() else "0" }
 
 // The way that each listed hub started, from the first flight to the latest.
 fn listed(tab: BrowserTab) -> List<F64> {
@@ -126,8 +126,7 @@ test "flights that an earlier version saved still count, come first, and can be 
   build_by_keys(tab)
   tab.reload()
   expect listed(tab) == [0.0, 45.0, 90.0, 135.0, 180.0, 270.0, 315.0, built_at]
-  tab.click("Clear the logbook")
-  tab.click("Clear it")
+  clear_the_logbook(tab)
   tab.reload()
   expect listed(tab).is_empty()
 }
@@ -192,8 +191,7 @@ test "whatever two tabs do, each lists in order what's saved, and its own that a
       }
       :reload => if waiting[own].is_empty() { tab.reload() }
       :clear => if tab.is_visible("Clear the logbook") {
-        tab.click("Clear the logbook")
-        tab.click("Clear it")
+        clear_the_logbook(tab)
         (kept, waiting[own]) = ([], [])
       }
     }
@@ -232,8 +230,7 @@ test "clearing forgets every flight, even one that's damaged or was set aside" {
   tab = open_with_old_list([saved_hub(0), saved_hub(3600)])
   for key in ["logbook.unread", "logbook.replaced"] { tab.store(:local, key, saved_hub(450)) }
   player.save_flights(tab, [saved_hub(900), saved_hub(3600)])
-  tab.click("Clear the logbook")
-  tab.click("Clear it")
+  clear_the_logbook(tab)
   expect listed(tab).is_empty() and not tab.is_visible(left_out)
   expect tab.stored_keys(:local).is_empty()
   expect tab.stored_file("flights/0") is none and tab.stored_file("flights/1") is none

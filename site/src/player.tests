@@ -2,6 +2,14 @@
 import json
 import test_tabs { BrowserTab, css, open_blank_tab, open_tab }
 
+pub const even = [72.0, 144.0, 216.0, 288.0]
+
+// These are even too, but out of turn, so that the order of placing them shows.
+pub const jumbled_nine: List<F64> = [320.0, 40.0, 280.0, 80.0, 240.0, 120.0, 200.0, 160.0]
+
+// What a player can be doing at the table, for a test that tries each.
+pub type Work = adding | spacing | bracing | reading
+
 // The bearing of a part, from its transform, which is "rotate(DEGREES)".
 pub fn bearing(tab: BrowserTab, selector: Str) -> F64 {
   transform = tab.attribute(css(selector), "transform") else panic("it has no transform")
@@ -32,6 +40,13 @@ pub fn drag(tab: BrowserTab, from: F64, to: F64) {
 pub fn place_blades(tab: BrowserTab, offsets: [F64]) {
   first = heading(tab)
   for degrees in offsets { drag(tab, first + degrees, first + degrees) }
+}
+
+// Five blades are left on, and the last four of `jumbled_nine` are set aside.
+pub fn set_four_aside(tab: BrowserTab) {
+  tab.click("9 blades")
+  place_blades(tab, jumbled_nine)
+  tab.click("5 blades")
 }
 
 pub fn blade_count(tab: BrowserTab) -> Int { tab.count(css(".turntable .blade")) }
@@ -67,13 +82,9 @@ pub fn open_brace(tab: BrowserTab, degrees: F64) {
   drag(tab, root + brace_opening(tab), root + degrees)
 }
 
-// Builds a whole hub and takes off. It misses the two braces by the amounts given, and returns the
-// angles that they asked for.
-pub fn build_hub(tab: BrowserTab, offsets: [F64], misses: (F64, F64) = (0.0, 0.0)) -> ignorable (
-  F64,
-  F64,
-) {
-  place_blades(tab, offsets)
+// Bolts down the blades that are on, opens the braces and takes off. It misses the two braces by
+// the amounts given, and returns the angles that they asked for.
+pub fn finish_hub(tab: BrowserTab, misses: (F64, F64) = (0.0, 0.0)) -> ignorable (F64, F64) {
   tab.click("Bolt them down")
   sharp = requested(tab)
   open_brace(tab, sharp + misses.0)
@@ -82,6 +93,30 @@ pub fn build_hub(tab: BrowserTab, offsets: [F64], misses: (F64, F64) = (0.0, 0.0
   open_brace(tab, blunt + misses.1)
   tab.click("Tighten it and fly")
   (sharp, blunt)
+}
+
+// Builds a whole hub and takes off.
+pub fn build_hub(tab: BrowserTab, offsets: [F64], misses: (F64, F64) = (0.0, 0.0)) {
+  place_blades(tab, offsets)
+  finish_hub(tab, misses: misses)
+}
+
+// Builds a lopsided hub of five blades, without the pointer.
+pub fn build_by_keys(tab: BrowserTab) {
+  for _ in 0..4 { tab.press("a") }
+  for button in ["Bolt them down", "Tighten it"] {
+    tab.click(button)
+    tab.press("shift+right")
+  }
+
+  tab.click("Tighten it and fly")
+  tab.click("Skip to the report")
+}
+
+pub fn hubs_flown(tab: BrowserTab) -> Text { tab.texts(css(".stats dd")).first() else "0" }
+
+pub fn clear_the_logbook(tab: BrowserTab) {
+  for button in ["Clear the logbook", "Clear it"] { tab.click(button) }
 }
 
 // A saved hub, in tenths of a degree. Its braces face 30° and 240° from its heading.
@@ -117,14 +152,12 @@ pub fn open_with_old_list(hubs: [Text]) -> BrowserTab {
   tab
 }
 
-// Builds a lopsided hub of five blades, without the pointer.
-pub fn build_by_keys(tab: BrowserTab) {
-  for _ in 0..4 { tab.press("a") }
-  for button in ["Bolt them down", "Tighten it"] {
-    tab.click(button)
-    tab.press("shift+right")
-  }
-
-  tab.click("Tighten it and fly")
-  tab.click("Skip to the report")
+// Its flights have few frames, so that they're quick to wait for.
+pub fn open_touch_screen(width: Int = 1280, height: Int = 800) -> BrowserTab {
+  tab = open_blank_tab()
+  tab.add_touch_screen()
+  tab.resize(width, height)
+  tab.visit("/")
+  tab.set_frame_rate(10)
+  tab
 }

@@ -1,5 +1,8 @@
 import test_tabs { BrowserTab, css, open_blank_tab, open_tab, wait }
-import ./player { blade_count, heading, on_the_bench, place_blades, placed }
+import ./player {
+  blade_count, clear_the_logbook, even, finish_hub, heading, hubs_flown, jumbled_nine, on_the_bench,
+  place_blades, placed, set_four_aside,
+}
 
 with test_tabs
 
@@ -43,35 +46,23 @@ test "each tab keeps its own hub" {
   expect blade_count(first) == 2 and blade_count(second) == 3 and blade_count(open_tab("/")) == 1
 }
 
-const nine: List<F64> = [320.0, 40.0, 280.0, 80.0, 240.0, 120.0, 200.0, 160.0]
-
-fn open_with_four_aside() -> BrowserTab {
-  tab = open_tab("/")
-  tab.click("9 blades")
-  place_blades(tab, nine)
-  tab.click("5 blades")
-  tab
-}
-
-fn finish_hub(tab: BrowserTab) {
-  player.build_hub(tab, [])
-  tab.click("Skip to the report")
-}
-
 test "blades that were set aside come back, earliest first, even after a reload" {
-  tab = open_with_four_aside()
+  tab = open_tab("/")
+  set_four_aside(tab)
   expect placed(tab) == [320.0, 40.0, 280.0, 80.0] and tab.count(css(".helicopter .blade")) == 5
   tab.click("7 blades")
   expect placed(tab) == [320.0, 40.0, 280.0, 80.0, 240.0, 120.0]
   tab.reload()
   tab.click("9 blades")
-  expect placed(tab) == nine
+  expect placed(tab) == jumbled_nine
   finish_hub(tab)
+  tab.click("Skip to the report")
   expect tab.texts(css(".gap .size")) == List.filled(9, "40.0°")
 }
 
 test "picking a blade, or trying to add one that doesn't fit, forgets nothing" {
-  tab = open_with_four_aside()
+  tab = open_tab("/")
+  set_four_aside(tab)
   for key in ["n", "a"] { tab.press(key) }
   expect player.selected_offset(tab) == 280.0
 
@@ -82,14 +73,15 @@ test "picking a blade, or trying to add one that doesn't fit, forgets nothing" {
   tab.pointer_up()
   expect player.selected_offset(tab) == 40.0
   tab.click("9 blades")
-  expect placed(tab) == nine
+  expect placed(tab) == jumbled_nine
 }
 
 type Change = nudge | nudge_and_back | drag | remove | remove_and_add | bolt_down
 
 test "changing a blade, or bolting them down, forgets those that were set aside" {
   set_time_limit(120s)
-  tab = open_with_four_aside()
+  tab = open_tab("/")
+  set_four_aside(tab)
   change = Change.all[each(0..6)]
   match change {
     :nudge => tab.click("Nudge clockwise")
@@ -111,8 +103,10 @@ test "changing a blade, or bolting them down, forgets those that were set aside"
 }
 
 test "blades that were set aside don't count, and aren't handed on to the next hub" {
-  tab = open_with_four_aside()
+  tab = open_tab("/")
+  set_four_aside(tab)
   finish_hub(tab)
+  tab.click("Skip to the report")
   expect tab.is_visible("40.0° + 40.0° + 200.0° + 40.0° + 40.0° = 360.0°")
   expect tab.texts(css("tbody td:nth-child(2)")) == ["5"]
   expect tab.texts(css(".flower .total")) == ["7"]
@@ -127,9 +121,11 @@ test "a hub that an earlier version left half built comes back" {
   tab = open_blank_tab()
   tab.store(:session, "bench", `{"build":` + saved + `}}`)
   tab.visit("/")
-  expect heading(tab) == 262.6 and placed(tab) == nine[..5] and tab.is_visible("1 blade to go.")
+  expect heading(tab) == 262.6
+    and placed(tab) == jumbled_nine[..5]
+    and tab.is_visible("1 blade to go.")
   for button in ["5 blades", "7 blades"] { tab.click(button) }
-  expect placed(tab) == nine[..5]
+  expect placed(tab) == jumbled_nine[..5]
 }
 
 // No. 3 has the lowest mark of these twelve, and its red blade points right.
@@ -140,7 +136,6 @@ fn open_with_twelve() -> BrowserTab {
 }
 
 fn old_number(tab: BrowserTab) -> Text { tab.texts(css(".old-flight b")).join("") }
-fn hubs_flown(tab: BrowserTab) -> Text { tab.texts(css(".stats dd")).first() else "0" }
 
 // The flower, the chart and the logbook.
 fn below_the_workshop(tab: BrowserTab) -> List<Text> { tab.texts(css(".sheet:not(.workshop)")) }
@@ -168,9 +163,7 @@ test "an old flight can be turned and flown again, and opens as it was built eac
 test "looking back leaves the bench as it was, with its blades that are set aside" {
   set_time_limit(120s)
   tab = open_with_twelve()
-  tab.click("9 blades")
-  place_blades(tab, nine)
-  tab.click("5 blades")
+  set_four_aside(tab)
   first = heading(tab)
   tab.click("Open No. 3")
   for key in ["a", "right", "n", "backspace"] { tab.press(key) }
@@ -179,14 +172,14 @@ test "looking back leaves the bench as it was, with its blades that are set asid
   if each(false, true) { tab.reload() } else { tab.click("Back to the bench") }
   expect player.selected_offset(tab) == 80.0
   tab.click("9 blades")
-  expect placed(tab) == nine and heading(tab) == first
+  expect placed(tab) == jumbled_nine and heading(tab) == first
 }
 
 test "a brace that was out is still out after looking back, even through a reload" {
   set_time_limit(120s)
   tab = open_with_twelve()
   tab.click("9 blades")
-  place_blades(tab, nine)
+  place_blades(tab, jumbled_nine)
   tab.click("Bolt them down")
   player.open_brace(tab, 50.0)
   before = on_the_bench(tab)
@@ -200,7 +193,7 @@ test "a brace that was out is still out after looking back, even through a reloa
 test "a double click on the way back doesn't press the bench's button too" {
   tab = open_with_twelve()
   tab.resize(1280, 1000)
-  place_blades(tab, [72.0, 144.0, 216.0, 288.0])
+  place_blades(tab, even)
   tab.click("Open No. 3")
 
   // With the top of the page in view, the one button takes the other's place.
@@ -225,7 +218,7 @@ test "opening a row ends a new hub's flight, and going back deals the next hub" 
   set_time_limit(120s)
   tab = open_with_twelve()
   tab.set_frame_rate(10)
-  player.build_hub(tab, [72.0, 144.0, 216.0, 288.0])
+  player.build_hub(tab, even)
   wait(4s)
   tab.click("Open No. 5")
   wait(15s)
@@ -239,7 +232,7 @@ test "an old report gives hoops only from flying that hub again" {
   set_time_limit(120s)
   tab = open_with_twelve()
   tab.set_frame_rate(10)
-  player.build_hub(tab, [72.0, 144.0, 216.0, 288.0])
+  player.build_hub(tab, even)
   wait(15s)
   expect tab.count(css(".landing")) == 1 and old_number(tab) == ""
   tab.click("Open No. 5")
@@ -254,10 +247,6 @@ test "an old report gives hoops only from flying that hub again" {
   expect blade_count(tab) == 1
   player.build_by_keys(tab)
   expect old_number(tab) == "" and tab.is_visible("Build another hub")
-}
-
-fn clear_the_logbook(tab: BrowserTab) {
-  for button in ["Clear the logbook", "Clear it"] { tab.click(button) }
 }
 
 test "clearing the logbook, in any tab, closes an old flight and brings the bench back" {

@@ -1,5 +1,5 @@
 // Hubs for the tests of the rules.
-import ./angles { Angle, wrap }
+import ./angles { Angle }
 import ./hub { Brace, Hub }
 
 pub const true_braces = [

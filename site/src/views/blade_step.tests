@@ -1,4 +1,4 @@
-import test_tabs { BrowserTab, css, open_blank_tab, open_tab }
+import test_tabs { BrowserTab, css, open_tab }
 import ../player { blade_count, drag, heading, place_blades, point, selected_offset }
 
 with test_tabs
@@ -105,9 +105,7 @@ test "removing the blade that's being dragged doesn't drag another" {
 }
 
 test "a second finger is ignored, and an interrupted touch lets go" {
-  tab = open_blank_tab()
-  tab.add_touch_screen()
-  tab.visit("/")
+  tab = player.open_touch_screen()
   tab.finger_down(css(".turntable"), 250.0, 0.0)
   tab.finger_down(css(".turntable"), -250.0, 0.0, finger: 2)
   tab.finger_move(css(".turntable"), 0.0, 250.0, finger: 2)

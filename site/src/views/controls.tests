@@ -1,21 +1,14 @@
 // What's in view as each step opens.
 import random
-import test_tabs { BrowserTab, css, open_blank_tab, wait }
-import ../player { build_hub }
+import test_tabs { BrowserTab, css, wait }
+import ../player { build_hub, even, open_touch_screen }
 
 with test_tabs
-
-const even = [72.0, 144.0, 216.0, 288.0]
 
 data Screen { tab: BrowserTab, width: Int, height: Int }
 
 fn open_screen(width: Int, height: Int) -> Screen {
-  tab = open_blank_tab()
-  tab.add_touch_screen()
-  tab.resize(width, height)
-  tab.visit("/")
-  tab.set_frame_rate(10)
-  Screen { tab, width, height }
+  Screen { tab: open_touch_screen(width, height), width, height }
 }
 
 // Those of these that aren't wholly in the window. A page scrolls by whole pixels.
@@ -100,7 +93,7 @@ test "the window's size changes no angle, mark or hoop" {
   (width, height) =
     each((844, 340), (915, 360), (667, 331), (568, 280), (1024, 500), (375, 553), (320, 480))
 
-  tab = open_screen(width, height).tab
+  tab = open_touch_screen(width, height)
   build_hub(tab, even)
 
   // The hoops pass 1.6 s apart. These are their heights in the picture.

@@ -1,5 +1,5 @@
 import test_tabs { BrowserTab, css, open_tab }
-import ../player { build_by_keys, open_with, saved_hub }
+import ../player { build_by_keys, clear_the_logbook, open_with, saved_hub }
 
 with test_tabs
 
@@ -51,8 +51,7 @@ test "clearing the logbook asks first, and then empties the flower too" {
   tab.click("Clear the logbook")
   tab.click("Cancel")
   expect tab.count(css(".hub")) == 3 and tab.texts(css(".flower .total")) == ["25"]
-  tab.click("Clear the logbook")
-  tab.click("Clear it")
+  clear_the_logbook(tab)
   tab.reload()
   expect tab.count(css(".hub")) == 0 and tab.texts(css(".flower .total")) == ["0"]
 }

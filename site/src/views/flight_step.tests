@@ -1,9 +1,7 @@
-import test_tabs { BrowserTab, css, open_blank_tab, open_tab, wait }
-import ../player { build_hub }
+import test_tabs { BrowserTab, css, open_tab, wait }
+import ../player { build_hub, even }
 
 with test_tabs
-
-const even = [72.0, 144.0, 216.0, 288.0]
 
 fn flying(offsets: [F64]) -> BrowserTab {
   tab = open_tab("/")
@@ -106,10 +104,7 @@ test "the sky's whole height shows in any shape of window, so the craft goes whe
 
 test "a tap steers too" {
   set_time_limit(120s)
-  tab = open_blank_tab()
-  tab.add_touch_screen()
-  tab.visit("/")
-  tab.set_frame_rate(10)
+  tab = player.open_touch_screen()
   build_hub(tab, even)
   tab.finger_down(css(".sky"), 400.0, 250.0)
   tab.finger_up()

@@ -1,5 +1,8 @@
 import test_tabs { BrowserTab, css, open_tab }
-import ../player { bearing, blade_count, build_hub, drag, heading, offset, open_with, saved_hub }
+import ../player {
+  bearing, blade_count, build_hub, clear_the_logbook, drag, even, heading, offset, open_with,
+  saved_hub,
+}
 import ./shapes
 
 with test_tabs
@@ -65,7 +68,8 @@ test "errors that cancel earn full marks for balance alone" {
 
 test "each brace's miss is reported, and unbalances an even hub" {
   tab = open_tab("/")
-  (sharp, blunt) = build_hub(tab, [72.0, 144.0, 216.0, 288.0], misses: (12.0, -4.0))
+  player.place_blades(tab, even)
+  (sharp, blunt) = player.finish_hub(tab, misses: (12.0, -4.0))
   tab.click("Skip to the report")
   expect tab.texts(css(".brace-note > *")) == [
     "Asked for {sharp.to_fixed(0)}°", "Set to {(sharp + 12.0).to_fixed(1)}°", "+12.0°",
@@ -230,7 +234,8 @@ test "the figures follow a row with more blades or fewer, and the choice outlast
   expect gaps_shown(tab) == "41° + 39° + 40° + 40° + 40° + 40° + 40° + 40° + 40° = 360°"
   tab.click("Open No. 1")
   expect gaps_shown(tab) == "72° + 72° + 72° + 72° + 72° = 360°"
-  for button in ["Clear the logbook", "Clear it", "5 blades"] { tab.click(button) }
+  clear_the_logbook(tab)
+  tab.click("5 blades")
   player.build_by_keys(tab)
   expect chosen(tab) == "Whole degrees"
 }

@@ -1,17 +1,9 @@
-import test_tabs { BrowserTab, css, open_blank_tab }
-import ../player { blade_count, heading, on_the_bench, place_blades, placed }
+import test_tabs { BrowserTab, css }
+import ../player { Work, even, heading, on_the_bench, open_touch_screen, place_blades, placed }
 
 with test_tabs
 
-const even = [72.0, 144.0, 216.0, 288.0]
-
-fn open_phone() -> BrowserTab {
-  tab = open_blank_tab()
-  tab.add_touch_screen()
-  tab.resize(375, 553)
-  tab.visit("/")
-  tab
-}
+fn open_phone() -> BrowserTab { open_touch_screen(375, 553) }
 
 // Where a point of the table's drawing is, in pixels from the stage's top left corner.
 fn on_stage(tab: BrowserTab, degrees: F64, radius: F64) -> (F64, F64) {
@@ -43,14 +35,12 @@ fn points_outside() -> List<(F64, F64)> {
   rim + List.filled_by(4, i => (45.0 + 90.0 * F64(i), 430.0))
 }
 
-type Work = adding | spacing | bracing | reading
-
 fn open_phone_at(work: Work) -> BrowserTab {
   tab = open_phone()
   place_blades(tab, if work == :adding { even[..3] } else { even[..] })
   if work == :bracing { tab.click("Bolt them down") }
   if work == :reading {
-    player.build_hub(tab, [])
+    player.finish_hub(tab)
     tab.click("Skip to the report")
   }
 

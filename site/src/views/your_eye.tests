@@ -1,5 +1,5 @@
 import test_tabs { BrowserTab, css, open_tab }
-import ../player { build_by_keys, open_with, saved_hub }
+import ../player { build_by_keys, clear_the_logbook, open_with, saved_hub }
 
 with test_tabs
 
@@ -252,7 +252,7 @@ test "the flower starts on all hubs again after a reload, or once the logbook ha
   if each(false, true) {
     tab.reload()
   } else {
-    for button in ["Clear the logbook", "Clear it"] { tab.click(button) }
+    clear_the_logbook(tab)
     expect not tab.is_visible("Latest 20") and tab.count(css(".key, .second-grade")) == 0
     player.save_flights(tab, hubs)
   }

@@ -1,5 +1,5 @@
 import test_tabs { BrowserTab, css, open_tab }
-import ../player { build_by_keys, open_with, saved_hub }
+import ../player { build_by_keys, clear_the_logbook, open_with, saved_hub }
 
 with test_tabs
 
@@ -31,7 +31,7 @@ test "progress appears with the first flight, and goes when the logbook is clear
   build_by_keys(tab)
   expect tab.is_visible("Your progress") and dots(tab) == 1
   expect verdict(tab) == ["Too early to say", "Flown 1 of the 20 that it takes."]
-  for button in ["Clear the logbook", "Clear it"] { tab.click(button) }
+  clear_the_logbook(tab)
   expect not tab.is_visible("Your progress")
 }
 
