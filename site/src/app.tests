@@ -1,4 +1,4 @@
-import test_tabs { BrowserTab, css, open_tab }
+import test_tabs { BrowserTab, css, open_tab, role }
 import ./player { build_by_keys, build_hub, open_with, saved_hub }
 
 with test_tabs
@@ -65,4 +65,36 @@ test "random use breaks nothing, before a flight or after one" {
   tab.set_frame_rate(2)
   if each(false, true) { build_by_keys(tab) }
   tab.run_random_steps(60)
+}
+
+// Each row of choices as a screen reader gives it, with the words of every button that's pressed.
+fn choices_made(tab: BrowserTab) -> List<Text> {
+  names: List<Str> = [
+    "Number of blades", "Show angles in", "Hubs to show", "Angles to show", "Flights to chart",
+    "Mark to chart",
+  ]
+
+  shown = names.filter(name => tab.count(role(:group, name)) == 1)
+  expect tab.count(css(".segmented")) == shown.size
+  shown.map(name => {
+    pressed = tab.texts(css("[aria-label='{name}'] [aria-pressed=true]"))
+    "{name}: {pressed.join(", ")}"
+  })
+}
+
+test "each row of choices is a named group, with just one button pressed" {
+  tab = open_with(List.filled(21, saved_hub(0)))
+  below: List<Text> = [
+    "Hubs to show: All hubs",
+    "Angles to show: All angles",
+    "Flights to chart: 5 blades",
+    "Mark to chart: Mark",
+  ]
+
+  expect choices_made(tab) == ["Number of blades: 5 blades"] + below
+  tab.click("Open No. 21")
+  expect choices_made(tab) == ["Show angles in: Tenths"] + below
+  tab.click("Braces only")
+  player.clear_the_logbook(tab)
+  expect choices_made(tab) == ["Number of blades: 5 blades", "Angles to show: Braces only"]
 }

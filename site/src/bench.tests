@@ -127,3 +127,51 @@ test "a copy gives way even if its hub flew in the last version, which gave no i
 test "flights that were saved twice by the last version keep their numbers" {
   expect hubs_flown(player.open_with(List.filled(2, player.saved_hub(0)))) == "2"
 }
+
+test "a copy's new hub, and a bare one that's dealt again, keep their numbers of blades" {
+  set_time_limit(120s)
+  first = open_tab("/")
+  open_second_brace(first)
+  second = open_with_bench(first.stored(:session, "bench"))
+  for button in ["Back", "Back", "9 blades"] { second.click(button) }
+  third = open_tab("/")
+  third.click("7 blades")
+  dealt = player.heading(third)
+  first.click("Tighten it and fly")
+  expect has_new_hub(second) and second.is_visible("8 blades to go.")
+  expect second.is_disabled("Remove")
+  expect player.heading(third) != dealt and third.is_visible("6 blades to go.")
+}
+
+test "a copy gives way even after two more flights, and clearing" {
+  set_time_limit(120s)
+  first = open_tab("/")
+  open_second_brace(first)
+  session = first.stored(:session, "bench")
+  for button in ["Tighten it and fly", "Skip to the report"] { first.click(button) }
+  for _ in 0..2 {
+    first.click("Build another hub")
+    player.build_by_keys(first)
+  }
+
+  expect hubs_flown(first) == "3"
+  clear_the_logbook(first)
+  second = open_with_bench(session)
+  expect has_new_hub(second) and second.is_visible("4 blades to go.") and hubs_flown(second) == "0"
+}
+
+test "an old flight's hub is still held while the one on the bench is replaced behind it" {
+  set_time_limit(120s)
+  first = player.open_with([player.saved_hub(0)])
+  open_second_brace(first)
+
+  // The second tab has a copy of that hub, or a bare one.
+  second = open_with_bench(if each(false, true) { first.stored(:session, "bench") } else { none })
+  second.click("Open No. 1")
+  player.point(second, 20.0)
+  second.pointer_down()
+  first.press_in("Tighten it and fly", "enter")
+  expect hubs_flown(second) == "2"
+  player.point(second, 65.0)
+  expect player.heading(second) == 45.0
+}

@@ -235,3 +235,37 @@ test "clearing forgets every flight, even one that's damaged or was set aside" {
   expect tab.stored_keys(:local).is_empty()
   expect tab.stored_file("flights/0") is none and tab.stored_file("flights/1") is none
 }
+
+test "a flight goes on to its report though another tab clears the logbook, and isn't kept" {
+  set_time_limit(120s)
+  tab = open_with([0, 450, 900].map(at => saved_hub(at)))
+  tab.set_frame_rate(10)
+  player.build_hub(tab, player.even)
+  clear_the_logbook(open_tab("/"))
+  expect tab.is_visible("Fly through the hoops")
+  wait(15s)
+  expect tab.texts(css(".overall strong")) == ["100"] and tab.is_visible("Build another hub")
+  expect hubs_flown(tab) == "0"
+  tab.reload()
+  expect hubs_flown(tab) == "0"
+}
+
+test "flights in all three formats are numbered in order, and are all cleared" {
+  set_time_limit(120s)
+  tab = open_with_old_list([saved_hub(0, blades: "0,820,1440,2160,2880")])
+  player.save_flights(tab, [saved_hub(0, misses: (60, 60))])
+  player.build_hub(tab, player.even)
+  tab.reload()
+  expect tab.texts(css(".hub, tbody td:last-child"))
+    == ["No. 3", "100", "No. 2", "94", "No. 1", "84"]
+  clear_the_logbook(tab)
+  tab.reload()
+  expect hubs_flown(tab) == "0"
+}
+
+test "a bare hub is dealt again when the logbook is cleared" {
+  tab = open_with([saved_hub(0)])
+  dealt = heading(tab)
+  clear_the_logbook(tab)
+  expect heading(tab) != dealt
+}

@@ -104,6 +104,17 @@ test "removing the blade that's being dragged doesn't drag another" {
   expect blade_count(tab) == 2 and selected_offset(tab) == 70.0
 }
 
+test "a nudge lets go of the blade that's being dragged" {
+  tab = open_tab("/")
+  place_blades(tab, player.even)
+  point(tab, heading(tab) + 72.0)
+  tab.pointer_down()
+  tab.press("right")
+  point(tab, heading(tab) + 100.0)
+  tab.pointer_up()
+  expect player.placed(tab) == [72.3, 144.0, 216.0, 288.0]
+}
+
 test "a second finger is ignored, and an interrupted touch lets go" {
   tab = player.open_touch_screen()
   tab.finger_down(css(".turntable"), 250.0, 0.0)

@@ -120,3 +120,35 @@ test "on a small phone, the button that goes on is in view with the table" {
   screen = open_screen(375, 553)
   expect screen.cut_off([".turntable", ".controls > .primary"]) == []
 }
+
+test "Enter still presses a report's button with the table out of sight, and the next hub shows" {
+  set_time_limit(120s)
+  screen = open_screen(375, 553)
+  tab = screen.tab
+  build_hub(tab, even)
+  tab.click("Skip to the report")
+  tab.focus("Build another hub")
+  tab.scroll_by(css(".controls"), 0.0, 3000.0)
+  table = tab.bounding_box(css(".turntable"))
+  expect table.y + table.height < 0.0
+  tab.press("enter")
+  expect tab.is_visible("4 blades to go.") and screen.cut_off([".turntable"]) == []
+}
+
+fn table_width(tab: BrowserTab) -> F64 { tab.bounding_box(css(".turntable")).width.round() }
+
+test "the table is as large as each window allows, while building and in the report" {
+  set_time_limit(120s)
+  (width, height, building, reading) = each(
+    (568, 280, 236.0, 236.0),
+    (844, 340, 330.0, 330.0),
+    (320, 480, 210.0, 294.0),
+    (375, 553, 283.0, 349.0),
+    (768, 1024, 614.0, 720.0),
+  )
+
+  tab = open_touch_screen(width, height)
+  expect table_width(tab) == building
+  player.build_by_keys(tab)
+  expect table_width(tab) == reading
+}
