@@ -12,7 +12,14 @@ const habit_bar = 3
 const most_dots = 200
 
 // `typical` is the median error, so that one wild hub can't bend a petal for good.
-pub data Tally { count: Size, stretched: Size, squeezed: Size, typical: Int? }
+pub type Tally {
+  pub readonly count: Size,
+  pub readonly stretched: Size,
+  pub readonly squeezed: Size,
+  pub readonly typical: Int?,
+}
+  // No angle is both too wide and too narrow.
+  claim @stretched + @squeezed <= @count
 
 pub type Habit = unknown | mixed | leans_narrow | leans_wide | squeezes | stretches
 
@@ -47,6 +54,8 @@ pub fn family(all: [Reading], family: Family) -> Tally {
 }
 
 fn tally(group: [Reading]) -> Tally {
+  // These follow from `is_median`. They stay to keep the proof of `family`'s last two claims quick
+  // and steady.
   claim if 2 * result.stretched > result.count { (result.typical else 0) > 0 }
   claim if 2 * result.squeezed > result.count { (result.typical else 0) < 0 }
 
@@ -67,14 +76,7 @@ spec fn is_median(typical: Int?, errors: [Int]) -> Bool {
 }
 
 fn median(errors: [Int]) -> Int? {
-  claim (result is none) == errors.is_empty()
   claim is_median(result, errors)
-
-  // A petal is long only if something in it was stretched, and short only if something was
-  // squeezed.
-  claim if result is some(middle) {
-    errors.any(error => error <= middle) and errors.any(error => error >= middle)
-  }
 
   if errors.is_empty() { return none }
   sorted = errors.sorted()
@@ -83,29 +85,14 @@ fn median(errors: [Int]) -> Int? {
 
 // This is a sign test, with a lower bar for a leaning than for a habit.
 pub fn Tally.habit(self) -> Habit {
-  // Nobody is told of a habit or a leaning that most of their angles don't show.
-  claim if result is :stretches | :leans_wide { 2 * @stretched > @count }
-  claim if result is :squeezes | :leans_narrow { 2 * @squeezed > @count }
-
-  // Nobody is told of a habit on a lead of less than 3√n, or on fewer than nine angles.
-  claim if result == :stretches { leads_by(3, @stretched, @count) }
-  claim if result == :squeezes { leads_by(3, @squeezed, @count) }
-  claim if result is :stretches | :squeezes and @stretched + @squeezed <= @count { @count >= 9 }
-
   // Six angles are enough to judge by. Each lead then gets the highest grade that it earns.
   claim (result == :unknown) == (@count < 6)
-  claim if @count >= 6 and @stretched + @squeezed <= @count {
+  claim if @count >= 6 {
     (result == :stretches) == leads_by(3, @stretched, @count)
       and (result == :squeezes) == leads_by(3, @squeezed, @count)
       and (result is :stretches | :leans_wide) == leads_by(2, @stretched, @count)
       and (result is :squeezes | :leans_narrow) == leads_by(2, @squeezed, @count)
   }
-
-  // If they all lean one way, six are at least a leaning, and nine are a habit.
-  claim if @stretched == @count >= 6 { result is :stretches | :leans_wide }
-  claim if @stretched == @count >= 9 { result == :stretches }
-  claim if @squeezed == @count >= 6 and @stretched == 0 { result is :squeezes | :leans_narrow }
-  claim if @squeezed == @count >= 9 and @stretched == 0 { result == :squeezes }
 
   if @count < fewest_for_habit { return :unknown }
   if @clears(habit_bar, @stretched) { return :stretches }
