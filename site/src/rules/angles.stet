@@ -28,13 +28,3 @@ pub fn toward(right: F64, up: F64) -> Angle {
   tenths = right.atan2(up).to_degrees() * F64(degree)
   wrap(tenths.round().to_int_clamped(-half_turn, half_turn))
 }
-
-// Such as "51.4°". It leaves out the sign.
-pub fn size_text(tenths: Int) -> Text { "{tenths.abs() / degree}.{tenths.abs() % degree}°" }
-
-// Such as "+1.5°" or "−0.3°".
-pub fn signed_text(tenths: Int) -> Text { "{sign(tenths)}{size_text(tenths)}" }
-
-pub fn sign(tenths: Int) -> Str {
-  if tenths > 0 { "+" } else if tenths < 0 { "−" } else { "" }
-}

@@ -1,4 +1,5 @@
-// The figures that a report prints. They're angles like any other, so 72° is still 720.
+// How angles are written, and the figures that a report prints. A figure is an angle like any
+// other, so 72° is still 720.
 import ./angles { Angle, degree, full_turn }
 import ./hub { Brace, Hub }
 
@@ -23,12 +24,14 @@ pub fn Precision.nearest(self, tenths: Int) -> Int {
 pub fn Precision.size_text(self, figure: Int) -> Text {
   require figure % @step == 0
 
-  if self == :whole { "{figure.abs() / degree}°" } else { angles.size_text(figure) }
+  size = figure.abs()
+  if self == :whole { "{size / degree}°" } else { "{size / degree}.{size % degree}°" }
 }
 
 // Such as "−0.3°", "+3°" or "0°".
 pub fn Precision.signed_text(self, figure: Int) -> Text {
-  "{angles.sign(figure)}{@size_text(figure)}"
+  sign = if figure > 0 { "+" } else if figure < 0 { "−" } else { "" }
+  "{sign}{@size_text(figure)}"
 }
 
 // The gap clockwise of each blade.

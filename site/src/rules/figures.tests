@@ -57,6 +57,16 @@ test "a brace's half goes up, whichever way it missed" {
   expect of_brace(Brace { root: 0, requested: 600, opening }, :whole) == Figure { size, miss }
 }
 
+const tenths = Precision.tenths
+
+expect [514, 3600, -7].map(figure => tenths.size_text(figure)) == ["51.4°", "360.0°", "0.7°"]
+expect [15, -3, 0].map(figure => tenths.signed_text(figure)) == ["+1.5°", "−0.3°", "0.0°"]
+
+test "every angle is printed exactly" {
+  angle = each(0..=full_turn)
+  expect tenths.size_text(angle).replace(".", "").replace("°", "").to_int() == angle
+}
+
 test "every whole figure is printed exactly, and nothing has no sign" {
   whole = Precision.whole
   degrees = each(1..=360)

@@ -1,7 +1,8 @@
 // The flower. A petal reaches the dashed ring if the angles that face its way are true. It's longer
 // if they're stretched, and shorter if they're squeezed.
-import ../rules/angles { in_degrees, signed_text }
+import ../rules/angles { in_degrees }
 import ../rules/directions { Direction }
+import ../rules/figures { Precision }
 import ../rules/flower
 import ../rules/readings { Reading }
 import ./shapes { polar, rotation }
@@ -43,7 +44,7 @@ pub view FlowerChart(all: [Reading], earlier: [Reading]) {
 view Petal(all: [Reading], direction: Direction) {
   live tally = flower.petal(all, direction)
   live error = @tally.typical else 0
-  live figure = @tally.typical.map(signed_text) else "?"
+  live figure = @tally.typical.map(error => Precision.tenths.signed_text(error)) else "?"
   live count = @tally.count.with_noun("angle", "angles")
   live label = polar(direction.center, 304.0)
 
@@ -72,12 +73,13 @@ view Outline(earlier: [Reading], direction: Direction) {
   live count = @tally.count.with_noun("angle", "angles")
 
   if @tally.typical is some(error) {
+    figure = Precision.tenths.signed_text(error)
     <path
       class="earlier {direction.name}"
       d={petal_shape}
       transform="{rotation(direction.center)} {scale_for(error)}"
       role="img"
-      aria-label="Before, facing {direction.label}: {signed_text(error)}, from {@count}"
+      aria-label="Before, facing {direction.label}: {figure}, from {@count}"
     />
   }
 }

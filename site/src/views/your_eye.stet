@@ -1,6 +1,6 @@
 // The flower, and what it says about the player's eye.
-import ../rules/angles { signed_text }
 import ../rules/directions { Direction, Family }
+import ../rules/figures { Precision }
 import ../rules/flower { Habit, Tally, fewest_for_habit }
 import ../rules/hub { Hub }
 import ../rules/lately { recent_flights }
@@ -123,7 +123,8 @@ view Finding(family: Family, tally: Tally, children: view()) {
 
 fn evidence(tally: Tally) -> Text {
   if tally.typical is some(typical) and tally.habit() != :unknown {
-    "Typically {signed_text(typical)}, with {tally.stretched} too wide and {tally.squeezed} too narrow."
+    figure = Precision.tenths.signed_text(typical)
+    "Typically {figure}, with {tally.stretched} too wide and {tally.squeezed} too narrow."
   } else {
     "Measured {tally.count} of the {fewest_for_habit} that it takes."
   }
