@@ -4,6 +4,7 @@ import ../rules/angles { Angle }
 import ../rules/build { Build }
 import ../rules/hub { blade_counts }
 import ../workshop
+import ./choices { Choices }
 import ./controls { Nudges, Prompt }
 import ./hangar { Hangar }
 import ./parts { Blade, GhostBlade, Motor }
@@ -17,16 +18,13 @@ pub view BladeStep(build: Build) {
   </Prompt>
   <div id="stage" class="stage"><Rotor build={build}/></div>
   <div class="controls">
-    <div class="segmented" role="group" aria-label="Number of blades">
-      for count in blade_counts {
-        <button
-          aria-pressed={count == build.blade_count}
-          on.click={workshop.set_blade_count(count)}
-        >
-          "{count} blades"
-        </button>
-      }
-    </div>
+    <Choices
+      name="Number of blades"
+      options={blade_counts}
+      chosen={build.blade_count}
+      label={count => "{count} blades"}
+      on.choose={workshop.set_blade_count(value)}
+    />
     <Tools build={build}/>
     <Hangar build={build} remark="I had a protractor this morning. Never mind, you have eyes."/>
     <p class="progress" role="status">{progress(build)}</p>

@@ -18,6 +18,17 @@ pub view BraceStep(build: Build, index: BraceIndex) {
     :blades
   }
 
+  live next = BraceIndex.of(index + 1)
+  live is_ready = if @next is none {
+    build.finish() is not none
+  } else {
+    build.is_brace_open(index)
+  }
+
+  fn tighten() {
+    if @next is some(next) { workshop.go_to(:brace(next)) } else { workshop.finish() }
+  }
+
   <Prompt title="Open the brace to {@brace.requested / degree}°">
     <p>
       "Brace {index + 1} of {braces_per_hub}. The red arm is fixed. Swing the steel one clockwise from it, until the angle between them looks right."
@@ -47,24 +58,8 @@ pub view BraceStep(build: Build, index: BraceIndex) {
         "It's still folded."
       }
     </p>
-    if BraceIndex.of(index + 1) is some(next) {
-      <button
-        id="go-on"
-        class="primary"
-        disabled={not build.is_brace_open(index)}
-        on.click={workshop.go_to(:brace(next))}
-      >
-        "Tighten it"
-      </button>
-    } else {
-      <button
-        id="go-on"
-        class="primary"
-        disabled={build.finish() is none}
-        on.click={workshop.finish()}
-      >
-        "Tighten it and fly"
-      </button>
-    }
+    <button id="go-on" class="primary" disabled={not @is_ready} on.click={tighten()}>
+      if @next is none { "Tighten it and fly" } else { "Tighten it" }
+    </button>
   </div>
 }

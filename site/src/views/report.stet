@@ -6,6 +6,7 @@ import ../rules/figures { Figure, Precision }
 import ../rules/hub { Brace, Hub }
 import ../rules/marks { Mark, Marks }
 import ../workshop
+import ./choices { Choices }
 import ./controls { Prompt }
 import ./measured_hub { MeasuredHub }
 import ./shapes { rotation }
@@ -74,13 +75,13 @@ pub view Report(hub: Hub, old_number: Int?) {
 
 view PrecisionChoice() {
   <div class="precision">
-    <div class="segmented" role="group" aria-label="Show angles in">
-      for choice in Precision.all {
-        <button aria-pressed={choice == @precision} on.click={@precision = choice}>
-          {choice.label}
-        </button>
-      }
-    </div>
+    <Choices
+      name="Show angles in"
+      options={Precision.all}
+      chosen={@precision}
+      label={choice => choice.label}
+      on.choose={@precision = value}
+    />
     if @precision == :whole { <p>"Marks still count the tenths."</p> }
   </div>
 }

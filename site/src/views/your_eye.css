@@ -13,7 +13,7 @@ p { margin: 0.5rem 0 0; color: var(--muted-foreground) }
 .squeezes, .leans_narrow { --ink: var(--squeezed-ink); --fill: var(--squeezed) }
 b, strong { color: var(--ink, var(--foreground)) }
 
-.segmented + .segmented { margin-top: 0.5rem }
+.findings :global(.segmented + .segmented) { margin-top: 0.5rem }
 
 ul { margin: 0.25rem 0 0; padding: 0; list-style: none }
 li { display: flex; align-items: center; gap: 0.9rem; margin: 0; padding: 0.7rem 0; border-bottom: 1px dashed var(--rule) }

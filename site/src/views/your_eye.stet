@@ -5,6 +5,7 @@ import ../rules/flower { Habit, Tally, fewest_for_habit }
 import ../rules/hub { Hub }
 import ../rules/lately { recent_flights }
 import ../rules/readings { Part, Reading }
+import ./choices { Choices }
 import ./flower_chart { FlowerChart, OutlineKey }
 import ./shapes { wedge }
 
@@ -67,19 +68,21 @@ pub view YourEye(hubs: [Hub]) {
     </div>
     <div class="findings">
       if @has_earlier {
-        <div class="segmented" role="group" aria-label="Hubs to show">
-          for choice in Span.all {
-            <button aria-pressed={choice == @span} on.click={@span = choice}>{choice.label}</button>
-          }
-        </div>
+        <Choices
+          name="Hubs to show"
+          options={Span.all}
+          chosen={@span}
+          label={choice => choice.label}
+          on.choose={@span = value}
+        />
       }
-      <div class="segmented" role="group" aria-label="Angles to show">
-        for choice in Source.all {
-          <button aria-pressed={choice == @source} on.click={@source = choice}>
-            {choice.label}
-          </button>
-        }
-      </div>
+      <Choices
+        name="Angles to show"
+        options={Source.all}
+        chosen={@source}
+        label={choice => choice.label}
+        on.choose={@source = value}
+      />
       <ul>
         for family in Family.all {
           <Finding family={family} tally={flower.family(@shown, family)}>

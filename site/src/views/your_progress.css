@@ -20,5 +20,5 @@ strong { font: 700 1.15rem var(--font-heading) }
 }
 
 @media (max-width: 24rem) {
-  .choices button { font-size: 0.875rem }
+  .choices :global(button) { font-size: 0.875rem }
 }

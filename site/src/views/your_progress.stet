@@ -1,6 +1,7 @@
 // A chart of the player's marks, and whether they've changed.
 import ../rules/hub { BladeCount, Hub, blade_counts }
 import ../rules/progress { Change, Measure, fewest_for_verdict, halves_text }
+import ./choices { Choices }
 import ./progress_chart { ProgressChart }
 
 table label(measure: Measure) -> Str {
@@ -31,28 +32,22 @@ pub view YourProgress(hubs: [Hub], usual: BladeCount) {
     </header>
     <div class="choices">
       // The bench and the logbook have buttons with the same words, so these say what they do.
-      <div class="segmented" role="group" aria-label="Flights to chart">
-        for count in blade_counts {
-          <button
-            aria-label="Chart {count} blades"
-            aria-pressed={count == @blade_count}
-            on.click={@chosen = count}
-          >
-            "{count} blades"
-          </button>
-        }
-      </div>
-      <div class="segmented" role="group" aria-label="Mark to chart">
-        for choice in Measure.all {
-          <button
-            aria-label="Chart {label(choice)}"
-            aria-pressed={choice == @measure}
-            on.click={@measure = choice}
-          >
-            {label(choice)}
-          </button>
-        }
-      </div>
+      <Choices
+        name="Flights to chart"
+        options={blade_counts}
+        chosen={@blade_count}
+        label={count => "{count} blades"}
+        verb="Chart"
+        on.choose={@chosen = value}
+      />
+      <Choices
+        name="Mark to chart"
+        options={Measure.all}
+        chosen={@measure}
+        label={choice => label(choice)}
+        verb="Chart"
+        on.choose={@measure = value}
+      />
     </div>
     <div class="graph">
       if @earned.is_empty() {
