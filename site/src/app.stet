@@ -10,6 +10,7 @@ import ./views/blade_step { BladeStep }
 import ./views/brace_step { BraceStep }
 import ./views/flight_log { FlightLog }
 import ./views/flight_step { FlightStep }
+import ./views/frame { Workshop }
 import ./views/report { Report }
 import ./views/your_eye { YourEye }
 import ./views/your_progress { YourProgress }
@@ -39,12 +40,7 @@ claim never uses Storage.set except [
 view Page() {
   <main on.keydown={keys.press(event)} on.keyup={keys.spare_unseen_buttons(event)}>
     <Masthead/>
-    <section
-      id="workshop"
-      class="sheet workshop"
-      class.building={workshop.is_building}
-      aria-label="Workshop"
-    >
+    <Workshop>
       match workshop.step {
         :waiting => {}
         :blades => <BladeStep build={workshop.build}/>
@@ -52,7 +48,7 @@ view Page() {
         :flying(hub) => if pilot.flight is some(flight) { <FlightStep hub={hub} flight={flight}/> }
         :report(hub) => <Report hub={hub} old_number={workshop.old_flight_number}/>
       }
-    </section>
+    </Workshop>
     if logbook.has_left_some_out {
       <p class="alert warning" role="status">"Some flights couldn't be read, and are left out."</p>
     }

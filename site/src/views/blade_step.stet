@@ -5,38 +5,38 @@ import ../rules/build { Build }
 import ../rules/hub { blade_counts }
 import ../workshop
 import ./choices { Choices }
-import ./controls { Nudges, Prompt }
+import ./frame { Frame, GoOn }
 import ./hangar { Hangar }
+import ./nudges { Nudges }
 import ./parts { Blade, GhostBlade, Motor }
 import ./turntable { Hint, Turntable }
 
 pub view BladeStep(build: Build) {
-  <Prompt title="Space {build.blade_count} blades evenly">
-    <p>
-      "The red one is already bolted down. Press round the hub to add the rest, and drag them until every gap looks the same."
-    </p>
-  </Prompt>
-  <div id="stage" class="stage"><Rotor build={build}/></div>
-  <div class="controls">
-    <Choices
-      name="Number of blades"
-      options={blade_counts}
-      chosen={build.blade_count}
-      label={count => "{count} blades"}
-      on.choose={workshop.set_blade_count(value)}
-    />
-    <Tools build={build}/>
-    <Hangar build={build} remark="I had a protractor this morning. Never mind, you have eyes."/>
-    <p class="progress" role="status">{progress(build)}</p>
-    <button
-      id="go-on"
-      class="primary"
-      disabled={not build.has_blades_ready()}
-      on.click={workshop.bolt_down()}
-    >
-      "Bolt them down"
-    </button>
-  </div>
+  <Frame title="Space {build.blade_count} blades evenly">
+    view prompt() {
+      <p>
+        "The red one is already bolted down. Press round the hub to add the rest, and drag them until every gap looks the same."
+      </p>
+    }
+    view stage() { <Rotor build={build}/> }
+    view controls() {
+      <Choices
+        name="Number of blades"
+        options={blade_counts}
+        chosen={build.blade_count}
+        label={count => "{count} blades"}
+        on.choose={workshop.set_blade_count(value)}
+      />
+      <Tools build={build}/>
+      <Hangar build={build} remark="I had a protractor this morning. Never mind, you have eyes."/>
+      <p class="progress" role="status">{progress(build)}</p>
+      <GoOn
+        label="Bolt them down"
+        is_ready={build.has_blades_ready()}
+        on.click={workshop.bolt_down()}
+      />
+    }
+  </Frame>
 }
 
 fn progress(build: Build) -> Text {

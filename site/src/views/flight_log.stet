@@ -7,6 +7,7 @@ import ../rules/directions { direction_of }
 import ../rules/hub { BladeCount, Hub, blade_counts }
 import ../rules/marks
 import ../workshop
+import ./frame
 import ./shapes { rotation }
 
 data Entry {
@@ -65,10 +66,7 @@ action ask_to_clear() {
 
 fn open(number: Int, hub: Hub) {
   workshop.open_old_flight(number, hub)
-
-  // A report may be showing already, and then its heading won't take the focus by itself.
-  Window.focus("prompt")
-  Window.scroll_to("workshop")
+  frame.start_from_the_top()
 }
 
 pub view FlightLog(hubs: [Hub]) {

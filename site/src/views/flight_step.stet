@@ -4,7 +4,7 @@ import ../rules/balance
 import ../rules/flight { Flight, Outcome }
 import ../rules/hub { Hub }
 import ../workshop
-import ./controls { Prompt }
+import ./frame { Frame }
 import ./sky { Sky }
 
 table remark(grams: Size) -> Str {
@@ -22,22 +22,24 @@ table outcome_icon(outcome: Outcome) -> icons.Drawing {
 }
 
 pub view FlightStep(hub: Hub, flight: Flight) {
-  <Prompt title="Fly through the hoops">
-    <p>
-      "Steer up and down with the pointer or the arrow keys. The wobble is all your own work, and the hoops don't count toward your mark."
-    </p>
-  </Prompt>
-  <div id="stage" class="stage"><Sky flight={flight} blades={hub.blades}/></div>
-  <div class="controls">
-    <button on.click={workshop.go_to(:report(hub))}>
-      <Icon name={icons.skip_forward}/>"Skip to the report"
-    </button>
-    <blockquote>"“{remark(balance.imbalance(hub).grams)}”"</blockquote>
-    <div class="tally" aria-hidden="true">
-      for i, hoop in flight.hoops key i {
-        <span class={hoop.outcome.name}><Icon name={outcome_icon(hoop.outcome)}/></span>
-      }
-    </div>
-    <p class="progress" role="status">"{flight.hoops_cleared()} of {flight.hoops.size} hoops"</p>
-  </div>
+  <Frame title="Fly through the hoops">
+    view prompt() {
+      <p>
+        "Steer up and down with the pointer or the arrow keys. The wobble is all your own work, and the hoops don't count toward your mark."
+      </p>
+    }
+    view stage() { <Sky flight={flight} blades={hub.blades}/> }
+    view controls() {
+      <button on.click={workshop.go_to(:report(hub))}>
+        <Icon name={icons.skip_forward}/>"Skip to the report"
+      </button>
+      <blockquote>"“{remark(balance.imbalance(hub).grams)}”"</blockquote>
+      <div class="tally" aria-hidden="true">
+        for i, hoop in flight.hoops key i {
+          <span class={hoop.outcome.name}><Icon name={outcome_icon(hoop.outcome)}/></span>
+        }
+      </div>
+      <p class="progress" role="status">"{flight.hoops_cleared()} of {flight.hoops.size} hoops"</p>
+    }
+  </Frame>
 }

@@ -7,7 +7,7 @@ import ../rules/hub { Brace, Hub }
 import ../rules/marks { Mark, Marks }
 import ../workshop
 import ./choices { Choices }
-import ./controls { Prompt }
+import ./frame { Frame }
 import ./measured_hub { MeasuredHub }
 import ./shapes { rotation }
 
@@ -28,49 +28,51 @@ pub view Report(hub: Hub, old_number: Int?) {
   live marks = marks.marks(hub)
   live gaps = figures.of_gaps(hub, @precision)
 
-  <Prompt title={verdict(@marks.overall)}>
-    if old_number is some(number) {
-      <p class="old-flight"><b>"No. {number}"</b>", from your logbook"</p>
-    }
-    <div class="headline">
-      <p class="overall"><strong>{@marks.overall}</strong>" out of 100"</p>
-      <button class="small" on.click={workshop.take_off(hub)}>"Fly it again"</button>
-    </div>
-    if pilot.hoops_cleared is some(hoops) {
-      <p class="landing">"You landed with {hoops.with_noun("hoop", "hoops")} cleared."</p>
-    }
-  </Prompt>
-  <div id="stage" class="stage">
-    <MeasuredHub hub={hub} printed={@gaps} precision={@precision}/>
-  </div>
-  <div class="controls">
-    <PrecisionChoice/>
-    <Score name="Evenness" mark={@marks.evenness}>
-      <p class="gap-sum">{gap_sum(@gaps, @precision)}</p>
-      <p>
-        "The dashed lines are even, at {even_spacing(hub, @precision)} apart. This mark counts double."
-      </p>
-    </Score>
-    <Score name="Balance" mark={@marks.balance}>
-      <p class="imbalance">{balance_note(balance.imbalance(hub).grams, @marks)}</p>
-    </Score>
-    <Score name="Braces" mark={@marks.braces}>
-      <div class="braces">
-        for i, brace in hub.braces key i {
-          <BraceResult brace={brace} root={hub.bearing(brace.root)}/>
-        }
+  <Frame title={verdict(@marks.overall)}>
+    view prompt() {
+      if old_number is some(number) {
+        <p class="old-flight"><b>"No. {number}"</b>", from your logbook"</p>
+      }
+      <div class="headline">
+        <p class="overall"><strong>{@marks.overall}</strong>" out of 100"</p>
+        <button class="small" on.click={workshop.take_off(hub)}>"Fly it again"</button>
       </div>
-    </Score>
-    <p class="aside">
-      "Drag the hub to turn it. The gaps may look different, but the marks won't change."
-    </p>
-    <a class="to-flower" href="#your-eye">"See what this did to your flower"</a>
-    if old_number is none {
-      <button class="primary" on.click={workshop.start_next_hub()}>"Build another hub"</button>
-    } else {
-      <button class="primary" on.click={workshop.back_to_the_bench()}>"Back to the bench"</button>
+      if pilot.hoops_cleared is some(hoops) {
+        <p class="landing">"You landed with {hoops.with_noun("hoop", "hoops")} cleared."</p>
+      }
     }
-  </div>
+    view stage() {
+      <MeasuredHub hub={hub} printed={@gaps} precision={@precision}/>
+    }
+    view controls() {
+      <PrecisionChoice/>
+      <Score name="Evenness" mark={@marks.evenness}>
+        <p class="gap-sum">{gap_sum(@gaps, @precision)}</p>
+        <p>
+          "The dashed lines are even, at {even_spacing(hub, @precision)} apart. This mark counts double."
+        </p>
+      </Score>
+      <Score name="Balance" mark={@marks.balance}>
+        <p class="imbalance">{balance_note(balance.imbalance(hub).grams, @marks)}</p>
+      </Score>
+      <Score name="Braces" mark={@marks.braces}>
+        <div class="braces">
+          for i, brace in hub.braces key i {
+            <BraceResult brace={brace} root={hub.bearing(brace.root)}/>
+          }
+        </div>
+      </Score>
+      <p class="aside">
+        "Drag the hub to turn it. The gaps may look different, but the marks won't change."
+      </p>
+      <a class="to-flower" href="#your-eye">"See what this did to your flower"</a>
+      if old_number is none {
+        <button class="primary" on.click={workshop.start_next_hub()}>"Build another hub"</button>
+      } else {
+        <button class="primary" on.click={workshop.back_to_the_bench()}>"Back to the bench"</button>
+      }
+    }
+  </Frame>
 }
 
 view PrecisionChoice() {

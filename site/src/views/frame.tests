@@ -1,7 +1,7 @@
-// What's in view as each step opens.
+// How each step fits the window, and what's in view as it opens.
 import random
-import test_tabs { BrowserTab, css, wait }
-import ../player { build_hub, even, open_touch_screen }
+import test_tabs { BrowserTab, css, open_tab, wait }
+import ../player { build_by_keys, build_hub, even, open_touch_screen, open_with, saved_hub }
 
 with test_tabs
 
@@ -149,6 +149,38 @@ test "the table is as large as each window allows, while building and in the rep
 
   tab = open_touch_screen(width, height)
   expect table_width(tab) == building
-  player.build_by_keys(tab)
+  build_by_keys(tab)
   expect table_width(tab) == reading
+}
+
+fn fits(tab: BrowserTab) -> Bool {
+  ["html", ".controls"].all(selector => not tab.overflows_horizontally(css(selector)))
+}
+
+test "every step fits a small phone" {
+  tab = open_with([saved_hub(0)])
+  tab.resize(340, 700)
+  expect fits(tab)
+  build_hub(tab, [70.0, 150.0, 210.0, 290.0])
+  expect fits(tab)
+  tab.click("Skip to the report")
+  expect fits(tab)
+}
+
+test "a report of nine blades fits a small phone, in tenths or whole degrees" {
+  hub = saved_hub(0, blades: "0,389,800,1200,1632,2000,2400,2800,3197", misses: (-125, 254))
+  tab = open_with([hub])
+  tab.resize(340, 700)
+  for button in ["Open No. 1", "Whole degrees", "Tenths"] {
+    tab.click(button)
+    expect fits(tab)
+  }
+}
+
+test "each step's heading takes the focus" {
+  tab = open_tab("/")
+  build_by_keys(tab)
+  expect tab.is_focused(css(".prompt h2"))
+  tab.click("Build another hub")
+  expect tab.is_focused(css(".prompt h2"))
 }
