@@ -47,9 +47,11 @@ main { max-width: 76rem; margin: 0 auto; padding: 1rem clamp(0.75rem, 3vw, 2rem)
 .segmented { display: flex; width: 100% }
 .segmented button { flex: 1; padding-inline: 0.25rem }
 
-/* Each step fills the workshop with a prompt, a stage and its controls. */
+/* Each step fills the workshop with a prompt, a stage and its controls. views/frame.stet draws them
+   and scrolls to them, and counts on the rules from here down to make them fit. frame.tests tries
+   that in windows of many shapes, so run it after changing a size here or lengthening a prompt. */
 .workshop {
-  /* `--room` is as much of the workshop as the window can show at once. */
+  /* `--room` is as much of the workshop as the window can show at once, inside its 1px border. */
   --edge: 0.75rem;
   --room: calc(100svh - 2 * var(--edge) - 2px);
   display: grid;
@@ -91,29 +93,46 @@ h2 { font: 700 clamp(1.3rem, 3vw, 1.55rem) / 1.2 var(--font-heading) }
   .prompt p, .masthead p { font-size: 0.875rem }
 }
 
-/* A narrow window has one column, unless it's a phone on its side. The stage leaves room for the
-   prompt, and for a building step's controls, down to a size that can still be played on. */
+/* A narrow window has one column, unless it's a phone on its side. The stage then shares the window's
+   height, and leaves `--around-stage` for what has to be seen with it. */
 @media (max-width: 35rem), (max-width: 52rem) and (max-aspect-ratio: 7 / 6) {
   .workshop {
+    /* The tallest prompt is an old flight's after a landing, which takes this much at 320px wide. */
     --around-stage: 11rem;
+
+    /* A table any smaller is hard to play on, so the page scrolls instead. This is about what's left
+       for it in the smallest upright window, of 320 × 480. */
+    --smallest-stage: 13rem;
     grid-template: "prompt" "stage" "controls" / minmax(0, 1fr);
     min-height: 0;
   }
 
+  /* The prompt, and the controls down to the button that goes on, take about 20rem. The rest is for
+     lines that wrap. */
   .building { --around-stage: 24rem }
 
   .stage {
     position: relative;
     top: 0;
-    height: min(100vw - 1.5rem, 75svh, max(var(--room) - var(--around-stage), 13rem));
+    height: min(100vw - 1.5rem, 75svh, max(var(--room) - var(--around-stage), var(--smallest-stage)));
+  }
+
+  @media (max-height: 50rem) {
+    main { container: short-window / inline-size }
   }
 }
 
-/* Where height is scarce, a building step closes up, so that its table can stay large. */
-@media (max-height: 29rem),
-  (max-height: 50rem) and (max-width: 35rem),
-  (max-height: 50rem) and (max-width: 52rem) and (max-aspect-ratio: 7 / 6) {
+/* Two columns need less height than one before the window counts as short. */
+@media (max-height: 29rem) {
+  main { container: short-window / inline-size }
+}
+
+/* In a short window, a building step closes up, so that its table can stay large. A media query
+   can't be given a name, so the two above name a container, and this asks only that it exists. */
+@container short-window (min-width: 0) {
   .workshop { --edge: 0.25rem }
+
+  /* Closed up as below, the prompt and the controls take 15rem, and this allows for one more line. */
   .building { --around-stage: 16.25rem }
   .building .prompt { padding: 0.4rem 0.75rem 0.3rem }
   .building .prompt h2 { font-size: 1.2rem }

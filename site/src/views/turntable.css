@@ -5,8 +5,8 @@
   touch-action: none;
   user-select: none;
 
-  /* This is just outside the table's rim, so that a swipe from a corner scrolls the page. */
-  clip-path: circle(48.2%);
+  /* turntable.stet works this out from the table's radius. */
+  clip-path: circle(var(--touch-radius));
 }
 
 .turntable:active { cursor: grabbing }

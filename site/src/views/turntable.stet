@@ -7,6 +7,10 @@ import ../workshop
 const size = 680.0
 const table_radius = 326.0
 
+// turntable.css clips the square to just outside the table's rim, so that a swipe from a corner
+// scrolls the page.
+const touch_percent = 100.0 * (table_radius + 2.0) / size
+
 // This close to the middle, the smallest movement would swing a part right round.
 const dead_radius = 30.0
 
@@ -45,6 +49,7 @@ pub view Turntable(label: Str, children: view(), on.hover: Angle?) {
   <svg
     class="turntable"
     viewBox="{-size / 2.0} {-size / 2.0} {size} {size}"
+    style.--touch-radius="{touch_percent.round_to(1)}%"
     role="img"
     aria-label={label}
     on.pointerdown={
