@@ -37,8 +37,8 @@ test "a copy of a tab gets a new hub when the first one flies, and that one coun
   expect [hubs_flown(first), hubs_flown(second)] == ["2", "2"]
 }
 
-// A perfect hub at its second brace, as the last version of the page kept it.
-const older_bench =
+// A perfect hub at its second brace, as the second format kept it, with no id.
+const bench_with_no_id =
   `{"brace":1,"build":{"heading":100,"blade_count":5,"loose":[720,1440,2160,2880],`
     + `"braces":[{"root":0,"requested":600,"opening":600},`
     + `{"root":1800,"requested":1200,"opening":1200}]}}`
@@ -50,10 +50,10 @@ test "whatever became of a copy, it gives way once the hub has flown, and a sepa
   separate = player.open_with([player.saved_hub(0)])
   place_blades(separate, even)
   its_own = on_the_bench(separate)
-  is_older = each(false, true)
-  first = open_with_bench(if is_older { older_bench } else { none })
-  if not is_older { open_second_brace(first) }
-  session = if is_older { some(Text(older_bench)) } else { first.stored(:session, "bench") }
+  has_no_id = each(false, true)
+  first = open_with_bench(if has_no_id { bench_with_no_id } else { none })
+  if not has_no_id { open_second_brace(first) }
+  session = if has_no_id { some(Text(bench_with_no_id)) } else { first.stored(:session, "bench") }
 
   meanwhile = Meanwhile.all[each(0..5)]
   early = if meanwhile is :not_open | :not_open_until_cleared {
@@ -118,13 +118,13 @@ fn parts_of(session: Str) -> Text {
   session.cut_text(`"heading"`).1?.cut_text("}]").0 else panic("there's no hub")
 }
 
-test "a copy gives way even if its hub flew in the last version, which gave no ids" {
+test "a copy gives way even if its hub was logged in the second format, which has no ids" {
   heading = each(100, 101)
   _ = player.open_with([player.saved_hub(heading, misses: (30, 0))])
-  expect has_new_hub(open_with_bench(older_bench)) == (heading == 100)
+  expect has_new_hub(open_with_bench(bench_with_no_id)) == (heading == 100)
 }
 
-test "flights that were saved twice by the last version keep their numbers" {
+test "flights that were saved twice in the second format keep their numbers" {
   expect hubs_flown(player.open_with(List.filled(2, player.saved_hub(0)))) == "2"
 }
 

@@ -1,4 +1,10 @@
 // Every hub that's been flown, as it lay on the bench. The browser keeps them between visits.
+//
+// The page has saved in three formats. It still reads them all, and writes only the third.
+// 1. The first format keeps every flight's hub in one list.
+// 2. The second format saves each flight by itself, as an entry whose sort key may be a count or a
+//    time. It also began keeping a half-built hub (bench.stet), at first with no blades set aside.
+// 3. The third format gives each hub an id, in its entry, on the bench and in the note of takeoffs.
 import json { Json }
 import page
 import storage
@@ -10,7 +16,9 @@ live flights = storage.records<Entry>("flights")
 
 // The browser keeps this apart from the flights, and gives it at once even when it won't give them.
 // It outlasts clearing, since a copy of a hub can.
-data Takeoffs is Json { last_number: Int = 0, latest_ids: List<HubId> = [] }
+data Takeoffs { last_sort_key: Int = 0, latest_ids: List<HubId> = [] }
+
+Takeoffs is Json { last_sort_key as "last_number" }
 
 const ids_noted = 100
 
@@ -20,7 +28,7 @@ live takeoffs = storage.slot("takeoffs", Takeoffs {}, shows_notice: false)
 // through a reload, until they're on disk.
 live held = storage.slot("held", Map<Text, Entry>(), area: :session, shows_notice: false)
 
-// Earlier versions of the page kept every hub in this one list. It's never added to.
+// The first format's list. It's never added to.
 data Logbook { hubs: List<Hub> = [], has_damage: Bool = false }
 
 Logbook is Json {
@@ -67,10 +75,10 @@ pub fn record(hub: Hub, id: HubId) {
 }
 
 fn note_takeoff(hub: Hub, id: HubId) -> Entry {
-  entry = next_entry(@flights.all.values(), @takeoffs.value.last_number, Clock.now(), hub, id)
+  entry = next_entry(@flights.all.values(), @takeoffs.value.last_sort_key, Clock.now(), hub, id)
   ids = @takeoffs.value.latest_ids + [id]
   latest_ids = ids[max(ids.size - ids_noted, 0)..]
-  @takeoffs.set(Takeoffs { last_number: entry.number, latest_ids })
+  @takeoffs.set(Takeoffs { last_sort_key: entry.sort_key, latest_ids })
   entry
 }
 

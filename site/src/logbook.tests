@@ -1,6 +1,7 @@
 import test_tabs { BrowserTab, css, open_blank_tab, open_tab, wait }
 import ./player {
-  build_by_keys, clear_the_logbook, heading, hubs_flown, open_with, open_with_old_list, saved_hub,
+  build_by_keys, clear_the_logbook, heading, hubs_flown, open_with, open_with_first_format,
+  saved_hub,
 }
 
 with test_tabs
@@ -111,7 +112,7 @@ test "two tabs build at once, and neither loses its work" {
 }
 
 test "a damaged logbook doesn't stop the game, and is left as it was" {
-  tab = open_with_old_list([saved_hub(0, blades: "0,2000,100")])
+  tab = open_with_first_format([saved_hub(0, blades: "0,2000,100")])
   damaged = tab.stored(:local, "logbook")
   build_by_keys(tab)
   tab.reload()
@@ -119,8 +120,8 @@ test "a damaged logbook doesn't stop the game, and is left as it was" {
   expect damaged is not none and tab.stored(:local, "logbook") == damaged
 }
 
-test "flights that an earlier version saved still count, come first, and can be cleared" {
-  tab = open_with_old_list([0, 450, 900, 1350, 1800, 2700, 3150].map(at => saved_hub(at)))
+test "flights in the first format still count, come first, and can be cleared" {
+  tab = open_with_first_format([0, 450, 900, 1350, 1800, 2700, 3150].map(at => saved_hub(at)))
   built_at = heading(tab)
   expect eighth(tab) == 5
   build_by_keys(tab)
@@ -203,7 +204,7 @@ test "whatever two tabs do, each lists in order what's saved, and its own that a
 }
 
 test "one damaged hub doesn't hide the others, and the player is told" {
-  tab = open_with_old_list([saved_hub(0), saved_hub(450, blades: "0,2000,100"), saved_hub(900)])
+  tab = open_with_first_format([saved_hub(0), saved_hub(450, blades: "0,2000,100"), saved_hub(900)])
   expect listed(tab) == [0.0, 90.0]
   expect tab.is_visible(left_out)
 }
@@ -211,10 +212,10 @@ test "one damaged hub doesn't hide the others, and the player is told" {
 test "wherever a hub is saved and however it's damaged, the rest are listed" {
   set_time_limit(120s)
   var saved = [saved_hub(0), saved_hub(450), saved_hub(900)], starts: List<F64> = [0.0, 45.0, 90.0]
-  place = each(0..3)
-  saved[place] = each("null", "\{}", saved_hub(3600), saved_hub(0, misses: (0, 601)))
-  _ = starts.remove(place)
-  tab = if each(false, true) { open_with_old_list(saved) } else { open_with(saved) }
+  damaged = each(0..3)
+  saved[damaged] = each("null", "\{}", saved_hub(3600), saved_hub(0, misses: (0, 601)))
+  _ = starts.remove(damaged)
+  tab = if each(false, true) { open_with_first_format(saved) } else { open_with(saved) }
   expect listed(tab) == starts and tab.is_visible(left_out)
 }
 
@@ -227,7 +228,7 @@ test "the player is told of flights that are left out even if none can be read, 
 }
 
 test "clearing forgets every flight, even one that's damaged or was set aside" {
-  tab = open_with_old_list([saved_hub(0), saved_hub(3600)])
+  tab = open_with_first_format([saved_hub(0), saved_hub(3600)])
   for key in ["logbook.unread", "logbook.replaced"] { tab.store(:local, key, saved_hub(450)) }
   player.save_flights(tab, [saved_hub(900), saved_hub(3600)])
   clear_the_logbook(tab)
@@ -252,7 +253,7 @@ test "a flight goes on to its report though another tab clears the logbook, and 
 
 test "flights in all three formats are numbered in order, and are all cleared" {
   set_time_limit(120s)
-  tab = open_with_old_list([saved_hub(0, blades: "0,820,1440,2160,2880")])
+  tab = open_with_first_format([saved_hub(0, blades: "0,820,1440,2160,2880")])
   player.save_flights(tab, [saved_hub(0, misses: (60, 60))])
   player.build_hub(tab, player.even)
   tab.reload()

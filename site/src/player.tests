@@ -130,7 +130,7 @@ pub fn saved_hub(
   `{"heading":` + "{heading},\"blades\":[{blades}],\"braces\":[{sharp},{blunt}]" + `}`
 }
 
-// Saves these as the first flights, as another tab would.
+// Saves these as the first flights, in the second format. The page hears of it as from another tab.
 pub fn save_flights(tab: BrowserTab, hubs: [Text]) {
   for i, hub in hubs {
     tab.store_file("flights/{i}", `{"number":` + "{i + 1},\"hub\":{hub}" + `}`)
@@ -144,8 +144,8 @@ pub fn open_with(hubs: [Text]) -> BrowserTab {
   tab
 }
 
-// Opens the page in a browser where an earlier version of it saved these hubs.
-pub fn open_with_old_list(hubs: [Text]) -> BrowserTab {
+// Opens the page in a browser that has these hubs in the first format's list.
+pub fn open_with_first_format(hubs: [Text]) -> BrowserTab {
   tab = open_blank_tab()
   tab.store(:local, "logbook", `{"hubs":[` + hubs.join(",") + `]}`)
   tab.visit("/")

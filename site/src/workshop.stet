@@ -78,7 +78,8 @@ task keep_the_bench {
 task follow_the_logbook {
   restart on logbook.hubs
 
-  // A logbook that an earlier version began is cleared in two parts, so this waits for the second.
+  // A logbook that has the first format's list is cleared in two parts, so this waits for the
+  // second.
   if 0 < logbook.hubs.size < (@old_flight?.out_of else 0) { await sleep(1s) }
 
   if @old_flight is some(opened) {

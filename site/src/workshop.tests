@@ -115,7 +115,7 @@ test "blades that were set aside don't count, and aren't handed on to the next h
   expect blade_count(tab) == 1 and tab.is_visible("8 blades to go.")
 }
 
-test "a hub that an earlier version left half built comes back" {
+test "a half-built hub in the second format comes back" {
   braces = `[{"root":520,"requested":450,"opening":50},{"root":2200,"requested":1400,"opening":50}]`
   saved = `{"heading":2626,"blade_count":7,"loose":[3200,400,2800,800,2400],"braces":` + braces
   tab = open_blank_tab()
@@ -263,9 +263,9 @@ test "clearing the logbook, in any tab, closes an old flight and brings the benc
   expect on_the_bench(tab) == before
 }
 
-test "a bare hub comes back from clearing a logbook that an earlier version began" {
+test "a bare hub comes back from clearing a logbook that has the first format's list" {
   set_time_limit(120s)
-  tab = player.open_with_old_list([player.saved_hub(0)])
+  tab = player.open_with_first_format([player.saved_hub(0)])
   player.save_flights(tab, [player.saved_hub(900)])
   before = on_the_bench(tab)
   tab.click(each("Open No. 1", "Open No. 2"))

@@ -41,7 +41,7 @@ async function flyWhile(tab, storage, daysAhead, count) {
   return headings
 }
 
-// Twenty flights as the last version saved them: ten with a mark of 94, and then ten with 98.
+// Twenty flights in the second format: ten with a mark of 94, and then ten with 98.
 function saveTwenty() {
   return new Promise(saved => {
     indexedDB.open("stet-files/").onsuccess = ({ target }) => {

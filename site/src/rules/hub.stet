@@ -21,7 +21,8 @@ pub fn Brace.arm(self) -> Angle { wrap(@root + @opening) }
 // Each hub gets an id as it's dealt, which every copy of it shares.
 pub type HubId = Text
 
-// Earlier versions gave no ids, so their hubs go by all that was dealt, which no player can change.
+// A hub that was saved in the second format has no id, so it goes by all that was dealt, which no
+// player can change.
 pub fn id_by_deal(heading: Angle, braces: [Brace]) -> HubId {
   "{heading} {braces.map(brace => "{brace.root} {brace.requested}").join(" ")}"
 }

@@ -10,7 +10,7 @@ import ../workshop
 import ./frame
 import ./shapes { rotation }
 
-data Entry {
+data Row {
   number: Int,
   blades: Int,
   start: Text,
@@ -20,7 +20,7 @@ data Entry {
   overall: Int,
 }
 
-Entry is fields.Fields
+Row is fields.Fields
 
 const columns = [
   data_table.column("number", "Hub", width: 120),
@@ -32,9 +32,9 @@ const columns = [
   data_table.column("overall", "Mark", numeric: true),
 ]
 
-fn entry(number: Int, hub: Hub) -> Entry {
+fn row_of(number: Int, hub: Hub) -> Row {
   earned = marks.marks(hub)
-  Entry {
+  Row {
     number,
     blades: hub.blade_count(),
     start: direction_of(hub.heading).label,
@@ -70,10 +70,10 @@ fn open(number: Int, hub: Hub) {
 }
 
 pub view FlightLog(hubs: [Hub]) {
-  live entries = List.filled_by(hubs.size, i => entry(i + 1, hubs[i]))
+  live rows = List.filled_by(hubs.size, i => row_of(i + 1, hubs[i]))
   var query = data_table.Query { page_size: 10 }
   live table = data_table.table(
-    @entries,
+    @rows,
     it => "{it.number}",
     columns,
     @query,

@@ -11,8 +11,8 @@ fn three_flights() -> BrowserTab {
   ])
 }
 
-fn row(tab: BrowserTab, place: Int) -> Text {
-  tab.texts(css("tbody tr:nth-child({place}) td")).join(", ")
+fn row(tab: BrowserTab, position: Int) -> Text {
+  tab.texts(css("tbody tr:nth-child({position}) td")).join(", ")
 }
 
 test "the logbook lists each flight's marks, newest first, and the best for each kind of hub" {
@@ -68,8 +68,8 @@ test "a press anywhere on a row opens it and shows the workshop, on any page and
   tab = open_with(List.filled_by(12, i => saved_hub(i * 100)))
   tab.resize(each(1280, 340), 700)
   tab.click("Page 2")
-  for (place, number) in [(1, 2), (2, 1), (2, 1)] {
-    target = css("tbody tr:nth-child({place})")
+  for (position, number) in [(1, 2), (2, 1), (2, 1)] {
+    target = css("tbody tr:nth-child({position})")
     box = tab.bounding_box(target)
     tab.point_at(target, box.width - 10.0, box.height - 10.0)
     tab.pointer_down()

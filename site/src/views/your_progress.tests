@@ -124,7 +124,7 @@ test "the dots run from oldest to latest against the scale, and each median cros
 // A player who slowly gets better at braces, with good days and bad.
 fn a_learner(flights: Int) -> BrowserTab {
   marks = List.filled_by(flights, i => 55 + 25 * i / flights + i * i * 7 % 19)
-  player.open_with_old_list(with_braces_marks(marks))
+  player.open_with_first_format(with_braces_marks(marks))
 }
 
 test "the chart fits a small phone, with one flight or 600" {
