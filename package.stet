@@ -3,7 +3,8 @@ stet 56 sha384:658c0ceddce032c2ec93ad0d6c2df790ca35b82e3f3ce2910de0543e517042ed5
 // The sites that the page may load from or send to. It checks each address against this as it runs (stet doc NEEDS, Pages).
 limits site
   may connect to self
-  only site/src/logbook, site/src/bench may use Storage
-  only site/src/logbook may use Storage.set_file
+  only site/src/logbook/, site/src/bench may use Storage
+  only site/src/logbook/flights may use Storage.set_file
+  only site/src/logbook, site/src/logbook/ may use site/src/logbook/
 
 ui site/

@@ -4,6 +4,8 @@ import widgets/shortcuts
 import ./bench
 import ./keys
 import ./logbook
+import ./logbook/held
+import ./logbook/takeoffs
 import ./pilot
 import ./rules/build { Build }
 import ./views/blade_step { BladeStep }
@@ -27,12 +29,12 @@ claim before logbook.record(hub, _) {
 }
 
 // Only these write over text that's in the browser's storage. Flights are files, which
-// `storage.records` saves by itself, so package.stet keeps those to logbook.stet.
+// `storage.records` saves by itself, so package.stet keeps those to logbook/flights.stet.
 claim never uses Storage.set except [
   logbook.clear,
-  logbook.note_takeoff,
-  logbook.hold,
-  logbook.forget_held,
+  takeoffs.note,
+  held.hold,
+  held.clear,
   bench.keep,
   Storage.set_file,
 ]
