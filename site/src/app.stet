@@ -17,6 +17,7 @@ import ./views/report { Report }
 import ./views/your_eye { YourEye }
 import ./views/your_progress { YourProgress }
 import ./workshop
+import ./workshop/workpiece
 
 // The logbook is cleared only after a yes.
 claim before logbook.clear() { dialog.confirm returned true }
@@ -45,8 +46,8 @@ view Page() {
     <Workshop>
       match workshop.step {
         :waiting => {}
-        :blades => <BladeStep build={workshop.build}/>
-        :brace(index) => <BraceStep key={index} build={workshop.build} index={index}/>
+        :blades => <BladeStep build={workpiece.build}/>
+        :brace(index) => <BraceStep key={index} build={workpiece.build} index={index}/>
         :flying(hub) => if pilot.flight is some(flight) { <FlightStep hub={hub} flight={flight}/> }
         :report(hub) => <Report hub={hub} old_number={workshop.old_flight_number}/>
       }

@@ -3,7 +3,9 @@ import page
 import widgets/shortcuts { Command }
 import ./pilot
 import ./views/turntable
-import ./workshop { large_step, small_step }
+import ./workshop
+import ./workshop/grip { large_step, small_step }
+import ./workshop/workpiece
 
 pub type Action = nudge(Int) | add_blade | next_blade | remove_blade | climb(Int)
 
@@ -42,10 +44,10 @@ pub fn press(event: KeyEvent) {
   usable = commands.filter(command => applies(command.id, sees_table))
   chosen = @listener.press(event, usable) else return
   match chosen {
-    :nudge(by) => workshop.nudge(by)
-    :add_blade => workshop.add_blade()
-    :next_blade => workshop.select_next_blade()
-    :remove_blade => workshop.remove_blade()
+    :nudge(by) => grip.nudge(by)
+    :add_blade => workpiece.add_blade()
+    :next_blade => workpiece.select_next_blade()
+    :remove_blade => workpiece.remove_blade()
     :climb(steps) => pilot.climb(steps)
   }
 }

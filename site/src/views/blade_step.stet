@@ -4,6 +4,7 @@ import ../rules/angles { Angle }
 import ../rules/build { Build }
 import ../rules/hub { blade_counts }
 import ../workshop
+import ../workshop/workpiece
 import ./choices { Choices }
 import ./frame { Frame, GoOn }
 import ./hangar { Hangar }
@@ -25,7 +26,7 @@ pub view BladeStep(build: Build) {
         options={blade_counts}
         chosen={build.blade_count}
         label={count => "{count} blades"}
-        on.choose={workshop.set_blade_count(value)}
+        on.choose={workpiece.set_blade_count(value)}
       />
       <Tools build={build}/>
       <Hangar build={build} remark="I had a protractor this morning. Never mind, you have eyes."/>
@@ -67,7 +68,7 @@ view Rotor(build: Build) {
       <Blade
         bearing={build.bearing(offset)}
         number={index + 1}
-        is_selected={workshop.selected == index}
+        is_selected={workpiece.selected == index}
         is_clashing={build.overlaps(index)}
       />
     }
@@ -77,12 +78,12 @@ view Rotor(build: Build) {
 
 view Tools(build: Build) {
   <div class="tools">
-    <button disabled={build.blades_left() == 0} on.click={workshop.add_blade()}>
+    <button disabled={build.blades_left() == 0} on.click={workpiece.add_blade()}>
       <Icon name={icons.plus}/>"Add"
     </button>
-    <button disabled={workshop.selected is none} on.click={workshop.remove_blade()}>
+    <button disabled={workpiece.selected is none} on.click={workpiece.remove_blade()}>
       <Icon name={icons.minus}/>"Remove"
     </button>
-    <Nudges is_disabled={workshop.selected is none}/>
+    <Nudges is_disabled={workpiece.selected is none}/>
   </div>
 }

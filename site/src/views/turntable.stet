@@ -2,7 +2,7 @@
 import browser
 import page
 import ../rules/angles { Angle }
-import ../workshop
+import ../workshop/grip
 
 const size = 680.0
 const table_radius = 326.0
@@ -43,7 +43,7 @@ pub fn is_in_view() -> Bool {
 pub view Turntable(label: Str, children: view(), on.hover: Angle?) {
   fn move(event: PointerEvent) {
     on.hover(if event.touch { none } else { bearing_on_table(event) })
-    workshop.drag(event.id, bearing_of(event) else return)
+    grip.drag(event.id, bearing_of(event) else return)
   }
 
   <svg
@@ -53,13 +53,11 @@ pub view Turntable(label: Str, children: view(), on.hover: Angle?) {
     role="img"
     aria-label={label}
     on.pointerdown={
-      if event.button == 0 {
-        workshop.press(event.id, bearing_on_table(event) else return)
-      }
+      if event.button == 0 { grip.press(event.id, bearing_on_table(event) else return) }
     }
     on.pointermove={move(event)}
-    on.pointerup={workshop.release(event.id)}
-    on.pointercancel={workshop.release(event.id)}
+    on.pointerup={grip.release(event.id)}
+    on.pointercancel={grip.release(event.id)}
     on.pointerleave={on.hover(none)}
   >
     <circle class="table" r={table_radius}/>
