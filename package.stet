@@ -6,5 +6,6 @@ limits site
   only site/src/logbook/, site/src/bench may use Storage
   only site/src/logbook/flights may use Storage.set_file
   only site/src/logbook, site/src/logbook/ may use site/src/logbook/
+  only site/src/workshop/dealer may use site/src/workshop/workpiece.put_on_the_bench
 
 ui site/

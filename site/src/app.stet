@@ -17,6 +17,7 @@ import ./views/report { Report }
 import ./views/your_eye { YourEye }
 import ./views/your_progress { YourProgress }
 import ./workshop
+import ./workshop/looking_back
 import ./workshop/workpiece
 
 // The logbook is cleared only after a yes.
@@ -49,7 +50,7 @@ view Page() {
         :blades => <BladeStep build={workpiece.build}/>
         :brace(index) => <BraceStep key={index} build={workpiece.build} index={index}/>
         :flying(hub) => if pilot.flight is some(flight) { <FlightStep hub={hub} flight={flight}/> }
-        :report(hub) => <Report hub={hub} old_number={workshop.old_flight_number}/>
+        :report(hub) => <Report hub={hub} old_number={looking_back.old_flight?.number}/>
       }
     </Workshop>
     if logbook.has_left_some_out {

@@ -2,6 +2,8 @@
 import json { Json }
 import storage
 import ./rules/build { BraceIndex, Build }
+import ./workshop/looking_back
+import ./workshop/workpiece
 
 // `brace` is the one that's on the table, or none if the blades are.
 pub data Unfinished is Json { build: Build, brace: BraceIndex? }
@@ -11,4 +13,18 @@ live saved = storage.slot<Unfinished?>("bench", none, area: :session, shows_noti
 
 pub live kept = @saved.value
 
-pub fn keep(unfinished: Unfinished?) { @saved.set(unfinished) }
+fn keep(unfinished: Unfinished?) { @saved.set(unfinished) }
+
+live unfinished: Unfinished? = match looking_back.bench_step {
+  :blades if not workpiece.build.loose.is_empty() =>
+    some(Unfinished { build: workpiece.build, brace: none })
+  :brace(index) => some(Unfinished { build: workpiece.build, brace: index })
+  else => none
+}
+
+task keep_the_bench {
+  run while looking_back.bench_step != :waiting
+  restart on @unfinished
+
+  keep(@unfinished)
+}

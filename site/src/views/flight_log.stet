@@ -6,7 +6,7 @@ import ../logbook
 import ../rules/directions { direction_of }
 import ../rules/hub { BladeCount, Hub, blade_counts }
 import ../rules/marks
-import ../workshop
+import ../workshop/looking_back
 import ./frame
 import ./shapes { rotation }
 
@@ -65,12 +65,13 @@ action ask_to_clear() {
 }
 
 fn open(number: Int, hub: Hub) {
-  workshop.open_old_flight(number, hub)
+  looking_back.open(number, hub)
   frame.start_from_the_top()
 }
 
 pub view FlightLog(hubs: [Hub]) {
   live rows = List.filled_by(hubs.size, i => row_of(i + 1, hubs[i]))
+  live open_number = looking_back.old_flight?.number
   var query = data_table.Query { page_size: 10 }
   live table = data_table.table(
     @rows,
@@ -98,7 +99,7 @@ pub view FlightLog(hubs: [Hub]) {
           <button
             class="hub plain row-link"
             aria-label="Open No. {row.number}"
-            aria-current={if workshop.old_flight_number == row.number { "true" } else { none }}
+            aria-current={if @open_number == row.number { "true" } else { none }}
             on.click={open(row.number, hub)}
           >
             <Thumbnail hub={hub}/><span>"No. {row.number}"</span>

@@ -9,7 +9,7 @@ pub view Workshop(children: view()) {
   <section
     id="workshop"
     class="sheet workshop"
-    class.building={workshop.is_building}
+    class.building={workshop.step.is_building()}
     aria-label="Workshop"
   >
     children()

@@ -6,6 +6,8 @@ import ../rules/figures { Figure, Precision }
 import ../rules/hub { Brace, Hub }
 import ../rules/marks { Mark, Marks }
 import ../workshop
+import ../workshop/dealer
+import ../workshop/looking_back
 import ./choices { Choices }
 import ./frame { Frame }
 import ./measured_hub { MeasuredHub }
@@ -67,9 +69,11 @@ pub view Report(hub: Hub, old_number: Int?) {
       </p>
       <a class="to-flower" href="#your-eye">"See what this did to your flower"</a>
       if old_number is none {
-        <button class="primary" on.click={workshop.start_next_hub()}>"Build another hub"</button>
+        <button class="primary" on.click={dealer.start_next_hub()}>"Build another hub"</button>
       } else {
-        <button class="primary" on.click={workshop.back_to_the_bench()}>"Back to the bench"</button>
+        <button class="primary" on.click={looking_back.back_to_the_bench()}>
+          "Back to the bench"
+        </button>
       }
     }
   </Frame>
