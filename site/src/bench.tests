@@ -1,177 +1,57 @@
-// Copies of a half-built hub.
-import test_tabs { BrowserTab, css, open_blank_tab, open_tab, wait }
-import ./player {
-  blade_count, build_hub, clear_the_logbook, even, hubs_flown, on_the_bench, open_brace,
-  place_blades, requested,
-}
+import test_tabs { css, open_blank_tab, open_tab }
+import ./player { blade_count, heading, jumbled_nine, on_the_bench, place_blades, placed }
 
 with test_tabs
 
-fn has_new_hub(tab: BrowserTab) -> Bool { blade_count(tab) == 1 and tab.is_visible("Add") }
+test "a half-built hub is still on the bench after a reload" {
+  tab = open_tab("/")
+  tab.click("9 blades")
+  place_blades(tab, [40.0, 80.0, 121.5])
+  first = heading(tab)
+  tab.reload()
+  expect blade_count(tab) == 4 and tab.is_visible("5 blades to go.")
+  expect heading(tab) == first and player.selected_offset(tab) == 121.5
+}
 
-fn open_second_brace(tab: BrowserTab) {
-  place_blades(tab, even)
-  for button in ["Bolt them down", "Tighten it"] {
+test "a reload changes nothing at any point in building a hub, and never logs it twice" {
+  set_time_limit(120s)
+  tab = open_tab("/")
+  buttons = [
+    "Add", "7 blades", "Add", "Nudge clockwise", "Add", "Remove", "5 blades", "Add", "Add",
+    "Bolt them down", "Nudge clockwise", "Back", "Bolt them down", "Tighten it", "Nudge clockwise",
+    "Back", "Tighten it",
+  ]
+
+  for button in buttons {
     tab.click(button)
-    open_brace(tab, requested(tab))
+    before = on_the_bench(tab)
+    tab.reload()
+    expect on_the_bench(tab) == before and tab.count(css(".hub")) == 0
   }
+
+  tab.click("Tighten it and fly")
+  if each(false, true) { tab.click("Skip to the report") }
+  tab.reload()
+  expect tab.is_visible("4 blades to go.") and tab.count(css(".hub")) == 1
 }
 
-// A copy of a tab starts with what the first one's session held.
-fn open_with_bench(session: Text?) -> BrowserTab {
+test "each tab keeps its own hub" {
+  (first, second) = (open_tab("/"), open_tab("/"))
+  place_blades(first, [70.0])
+  place_blades(second, [100.0, 200.0])
+  first.reload()
+  expect blade_count(first) == 2 and blade_count(second) == 3 and blade_count(open_tab("/")) == 1
+}
+
+test "a half-built hub in the second format comes back" {
+  braces = `[{"root":520,"requested":450,"opening":50},{"root":2200,"requested":1400,"opening":50}]`
+  build = `{"heading":2626,"blade_count":7,"loose":[3200,400,2800,800,2400],"braces":` + braces
   tab = open_blank_tab()
-  tab.store(:session, "bench", session)
+  tab.store(:session, "bench", `{"build":` + build + `}}`)
   tab.visit("/")
-  tab
-}
-
-test "a copy of a tab gets a new hub when the first one flies, and that one counts" {
-  set_time_limit(120s)
-  first = open_tab("/")
-  open_second_brace(first)
-  second = open_with_bench(first.stored(:session, "bench"))
-  expect second.is_enabled("Tighten it and fly")
-  first.click("Tighten it and fly")
-  expect has_new_hub(second) and [hubs_flown(first), hubs_flown(second)] == ["1", "1"]
-  build_hub(second, even)
-  expect [hubs_flown(first), hubs_flown(second)] == ["2", "2"]
-}
-
-// A perfect hub at its second brace, as the second format kept it, with no id.
-const bench_with_no_id =
-  `{"brace":1,"build":{"heading":100,"blade_count":5,"loose":[720,1440,2160,2880],`
-    + `"braces":[{"root":0,"requested":600,"opening":600},`
-    + `{"root":1800,"requested":1200,"opening":1200}]}}`
-
-type Meanwhile = nothing | changed | looking_back | not_open | not_open_until_cleared
-
-test "whatever became of a copy, it gives way once the hub has flown, and a separate hub stays" {
-  set_time_limit(120s)
-  separate = player.open_with([player.saved_hub(0)])
-  place_blades(separate, even)
-  its_own = on_the_bench(separate)
-  has_no_id = each(false, true)
-  first = open_with_bench(if has_no_id { bench_with_no_id } else { none })
-  if not has_no_id { open_second_brace(first) }
-  session = if has_no_id { some(Text(bench_with_no_id)) } else { first.stored(:session, "bench") }
-
-  meanwhile = Meanwhile.all[each(0..5)]
-  early = if meanwhile is :not_open | :not_open_until_cleared {
-    none
-  } else {
-    some(open_with_bench(session))
-  }
-
-  if early is some(tab) and meanwhile != :nothing {
-    for button in ["Nudge clockwise", "Back", "Back", "Remove", "9 blades"] { tab.click(button) }
-    if meanwhile == :looking_back { tab.click("Open No. 1") }
-  }
-
-  for button in ["Tighten it and fly", "Skip to the report"] { first.click(button) }
-  if meanwhile == :not_open_until_cleared { clear_the_logbook(first) }
-  second = early else open_with_bench(session)
-  if meanwhile == :looking_back { second.click("Back to the bench") }
-  expect has_new_hub(second)
-  second.reload()
-  expect has_new_hub(second) and on_the_bench(separate) == its_own
-  expect first.is_visible("Who needs a protractor?")
-  expect hubs_flown(second) == if meanwhile == :not_open_until_cleared { "0" } else { "2" }
-}
-
-test "a hub that flies twice, because storage had no room to tell of it, is listed once" {
-  set_time_limit(120s)
-  first = open_tab("/")
-  open_second_brace(first)
-  second = open_with_bench(first.stored(:session, "bench"))
-  second.press("shift+right")
-  first.set_storage_full(true)
-  for button in ["Tighten it and fly", "Skip to the report"] { first.click(button) }
-  first.set_storage_full(false)
-  wait(1s)
-  second.click("Tighten it and fly")
-
-  // The first tab's next flight saves the one that was waiting, which is the one that counts.
-  first.click("Build another hub")
-  build_hub(first, even)
-  second.reload()
-  expect second.texts(css("tbody td:last-child")) == ["100", "100"]
-}
-
-test "hubs that were dealt separately each count, however alike they are" {
-  set_time_limit(120s)
-  first = open_tab("/")
-  open_second_brace(first)
-
-  // By a freak, the second tab is dealt the same heading and braces, and builds the same hub.
-  second = open_tab("/")
-  open_second_brace(second)
-  (ours, theirs) =
-    (first.stored(:session, "bench") else "", second.stored(:session, "bench") else "")
-  twin = open_with_bench(theirs.replace(parts_of(theirs), parts_of(ours)))
-  expect on_the_bench(twin) == on_the_bench(first)
-  for tab in [first, twin] { tab.click("Tighten it and fly") }
-  expect [hubs_flown(first), hubs_flown(twin)] == ["2", "2"]
-}
-
-// A kept hub's text, from its heading to its braces.
-fn parts_of(session: Str) -> Text {
-  session.cut_text(`"heading"`).1?.cut_text("}]").0 else panic("there's no hub")
-}
-
-test "a copy gives way even if its hub was logged in the second format, which has no ids" {
-  heading = each(100, 101)
-  _ = player.open_with([player.saved_hub(heading, misses: (30, 0))])
-  expect has_new_hub(open_with_bench(bench_with_no_id)) == (heading == 100)
-}
-
-test "flights that were saved twice in the second format keep their numbers" {
-  expect hubs_flown(player.open_with(List.filled(2, player.saved_hub(0)))) == "2"
-}
-
-test "a copy's new hub, and a bare one that's dealt again, keep their numbers of blades" {
-  set_time_limit(120s)
-  first = open_tab("/")
-  open_second_brace(first)
-  second = open_with_bench(first.stored(:session, "bench"))
-  for button in ["Back", "Back", "9 blades"] { second.click(button) }
-  third = open_tab("/")
-  third.click("7 blades")
-  dealt = player.heading(third)
-  first.click("Tighten it and fly")
-  expect has_new_hub(second) and second.is_visible("8 blades to go.")
-  expect second.is_disabled("Remove")
-  expect player.heading(third) != dealt and third.is_visible("6 blades to go.")
-}
-
-test "a copy gives way even after two more flights, and clearing" {
-  set_time_limit(120s)
-  first = open_tab("/")
-  open_second_brace(first)
-  session = first.stored(:session, "bench")
-  for button in ["Tighten it and fly", "Skip to the report"] { first.click(button) }
-  for _ in 0..2 {
-    first.click("Build another hub")
-    player.build_by_keys(first)
-  }
-
-  expect hubs_flown(first) == "3"
-  clear_the_logbook(first)
-  second = open_with_bench(session)
-  expect has_new_hub(second) and second.is_visible("4 blades to go.") and hubs_flown(second) == "0"
-}
-
-test "an old flight's hub is still held while the one on the bench is replaced behind it" {
-  set_time_limit(120s)
-  first = player.open_with([player.saved_hub(0)])
-  open_second_brace(first)
-
-  // The second tab has a copy of that hub, or a bare one.
-  second = open_with_bench(if each(false, true) { first.stored(:session, "bench") } else { none })
-  second.click("Open No. 1")
-  player.point(second, 20.0)
-  second.pointer_down()
-  first.press_in("Tighten it and fly", "enter")
-  expect hubs_flown(second) == "2"
-  player.point(second, 65.0)
-  expect player.heading(second) == 45.0
+  expect heading(tab) == 262.6
+    and placed(tab) == jumbled_nine[..5]
+    and tab.is_visible("1 blade to go.")
+  for button in ["5 blades", "7 blades"] { tab.click(button) }
+  expect placed(tab) == jumbled_nine[..5]
 }

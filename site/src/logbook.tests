@@ -1,6 +1,6 @@
 import test_tabs { BrowserTab, css, open_blank_tab, open_tab, wait }
 import ./player {
-  build_by_keys, clear_the_logbook, heading, hubs_flown, open_with, open_with_first_format,
+  build_by_keys, clear_the_logbook, eighth, heading, hubs_flown, open_with, open_with_first_format,
   saved_hub,
 }
 
@@ -8,49 +8,10 @@ with test_tabs
 
 const left_out = "Some flights couldn't be read, and are left out."
 
-// Which eighth of the circle the first blade points into, counting clockwise from straight up.
-fn eighth(tab: BrowserTab) -> Int { ((heading(tab) + 22.5) / 45.0).floor().to_int_clamped() % 8 }
-
 // The way that each listed hub started, from the first flight to the latest.
 fn listed(tab: BrowserTab) -> List<F64> {
   rows = List.filled_by(tab.count(css(".hub")), i => i + 1).reversed()
   rows.map(row => player.bearing(tab, "tbody tr:nth-child({row}) path.first"))
-}
-
-test "eight hubs start in eight directions, even with reloads between them" {
-  set_time_limit(120s)
-  tab = open_tab("/")
-  var eighths = List<Int>()
-  for round in 0..8 {
-    eighths.push(eighth(tab))
-    build_by_keys(tab)
-    if round % 3 == 0 { tab.reload() } else { tab.click("Build another hub") }
-  }
-
-  expect eighths.sorted() == [0, 1, 2, 3, 4, 5, 6, 7]
-}
-
-test "a visit starts in the least tested direction, with as many blades as last time" {
-  seven = "0,514,1029,1543,2057,2571,3086"
-  earlier = [0, 450, 900, 1350, 1800, 2700].map(at => saved_hub(at))
-  tab = open_with(earlier + [saved_hub(3150, blades: seven)])
-  expect eighth(tab) == 5 and tab.is_visible("6 blades to go.")
-}
-
-test "the same logbook doesn't always deal the same hub" {
-  tab = open_tab("/")
-  first = heading(tab)
-  tab.reload()
-  expect heading(tab) != first
-}
-
-test "a hub that there was no room to save still counts toward the next start" {
-  tab = open_with([0, 450, 900, 1350, 1800, 2700].map(at => saved_hub(at)))
-  tab.set_storage_full(true)
-  first = eighth(tab)
-  build_by_keys(tab)
-  tab.click("Build another hub")
-  expect [first, eighth(tab)].sorted() == [5, 7] and tab.count(css(".hub")) == 7
 }
 
 test "a hub is saved once, as it lay on the bench, however it's turned afterward" {
@@ -94,12 +55,6 @@ test "a hub that's left unfinished isn't logged" {
   expect listed(tab).is_empty()
 }
 
-test "an untouched hub is dealt again when another tab changes the logbook" {
-  tab = open_with([0, 450, 900, 1350, 1800, 2700, 3150].map(at => saved_hub(at)))
-  player.save_flights(tab, [0, 450, 1350, 1800, 2250, 2700, 3150].map(at => saved_hub(at)))
-  expect eighth(tab) == 2
-}
-
 test "two tabs build at once, and neither loses its work" {
   (first, second) = (open_tab("/"), open_tab("/"))
   second.press("a")
@@ -130,6 +85,10 @@ test "flights in the first format still count, come first, and can be cleared" {
   clear_the_logbook(tab)
   tab.reload()
   expect listed(tab).is_empty()
+}
+
+test "flights that were saved twice in the second format keep their numbers" {
+  expect hubs_flown(open_with(List.filled(2, saved_hub(0)))) == "2"
 }
 
 test "flights are listed in the order that they flew, whichever tab flew them" {
@@ -262,11 +221,4 @@ test "flights in all three formats are numbered in order, and are all cleared" {
   clear_the_logbook(tab)
   tab.reload()
   expect hubs_flown(tab) == "0"
-}
-
-test "a bare hub is dealt again when the logbook is cleared" {
-  tab = open_with([saved_hub(0)])
-  dealt = heading(tab)
-  clear_the_logbook(tab)
-  expect heading(tab) != dealt
 }

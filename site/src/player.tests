@@ -18,6 +18,11 @@ pub fn bearing(tab: BrowserTab, selector: Str) -> F64 {
 
 pub fn heading(tab: BrowserTab) -> F64 { bearing(tab, ".turntable .blade.first") }
 
+// Which eighth of the circle the first blade points into, counting clockwise from straight up.
+pub fn eighth(tab: BrowserTab) -> Int {
+  ((heading(tab) + 22.5) / 45.0).floor().to_int_clamped() % 8
+}
+
 // How far clockwise of the first blade a part is.
 pub fn offset(tab: BrowserTab, selector: Str) -> F64 {
   (bearing(tab, selector) - heading(tab)).floor_mod(360.0).round_to(1)

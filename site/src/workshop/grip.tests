@@ -1,5 +1,5 @@
 import test_tabs { css, open_tab }
-import ../player { blade_count, heading, place_blades, point, selected_offset }
+import ../player { blade_count, even, heading, place_blades, point, selected_offset }
 
 with test_tabs
 
@@ -23,7 +23,7 @@ test "removing the blade that's being dragged doesn't drag another" {
 
 test "a nudge lets go of the blade that's being dragged" {
   tab = open_tab("/")
-  place_blades(tab, player.even)
+  place_blades(tab, even)
   point(tab, heading(tab) + 72.0)
   tab.pointer_down()
   tab.press("right")
