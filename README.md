@@ -24,45 +24,45 @@ Suppose that your braces are exact, and your blades are 82°, 144°, 216° and 2
 
 ## What's proved, and what's only tested
 
-The proofs cover how each answer is worked out, by the rules that are given further down. Unless a line here says otherwise, **the page around them is only tested.** That means each control doing its job, the right hubs and choices being passed in, and all that's printed or drawn.
-
     stet prove --thorough
     stet test --thorough --scripts   # This needs Chromium too.
 
-**Turning a finished hub never changes its score.** It's proved that any hub, turned by any angle, has the same marks, gaps, figures, wobble and rattle. It's only tested that turning it leaves the flower alone.
+The proofs cover how each answer is worked out, by the rules that are given further down. These things are proved:
 
-**The displayed gaps always total 360°.** It's proved that each gap runs from one blade to the next, and that their figures total exactly 360°. In tenths, the figures are just what was measured. In whole degrees, every figure is less than a degree from that, each gap is its nearest degree whenever those total 360°, and braces and misses are rounded by their rules, given that a brace was asked for in whole degrees. No gap's miss points the wrong way, and an even gap has none. Which gaps are rounded the other way is only tested.
+- **Turning a finished hub never changes its score,** or its gaps, figures, wobble or rattle.
+- **The displayed gaps always total 360°,** and each runs from one blade to the next. Tenths are just what was measured. Whole figures are less than a degree from that, and follow their rules, apart from which gaps are rounded the other way. No gap's miss points the wrong way, and an even gap has none.
+- **Errors that cancel can't earn a perfect mark.** Each mark follows its formula. Evenness depends on the gaps alone, in any order, and larger misses never raise it. An overall 100 needs even gaps, exact braces and a balance of 100.
+- **The wobble follows its formula,** given the grams of imbalance. The craft rattles just when evenness or the braces lost a point. Neither steering nor time changes either amount.
+- **A new hub and its braces face the least tested directions.** No work on it can turn it, or change its id or what its braces ask for.
+- **A finished hub is just what was on the bench,** with no blades too close together. Setting blades aside follows its rule, and so does picking one.
+- **The flower counts each gap and brace once,** in its own direction, and a perfect hub adds no errors. No more than half of a petal's or a finding's errors lie on either side of its figure. Grades follow their thresholds exactly, and the figure under a habit or a leaning never points the other way. The dots are the latest angles, and every flight is in just one of "Lately" and "Before".
+- **The verdict on progress and its medians follow their rules,** and never disagree. A best mark is the highest with that many blades.
+- **The logbook is asked to clear itself only after a yes, and to add a hub only as that's finished.** Finishing asks for at most one flight to be saved: that hub, under its id, before it takes off. Sort keys follow their rule, and sorting loses no flight. Just one saved flight counts for each id, as do all that have none.
+- **Opening, turning or taking off in an old flight leaves the bench's hub alone.** Going back to a hub that was being built returns to the same step, however many flights you opened.
+- **Marking a hub, and working out its shake and its gaps' figures, never panic.** The other proofs don't rule out a panic.
 
-**Errors that cancel can't earn a perfect mark.** It's proved that each mark follows its formula, that evenness depends on the gaps alone, in any order, and that larger misses never raise it. It's 100 just when every gap is even. An overall 100 needs that, exact braces and a balance of 100. It's only tested that 100 can be earned with each number of blades.
+The proofs on old flights, and on clearing and adding to the logbook, rely on Stet's experimental model of a page.
 
-**The flight wobbles by the combined imbalance.** Given the grams of imbalance, it's proved that the wobble follows its formula, so no grams make none and more always make more. The craft rattles just when evenness or the braces lost a point, and neither steering nor time changes either amount. Adding the pulls up into grams, and swinging the helicopter by its wobble, are only tested. Both use sines, which the prover can't follow.
+**Everything else is only tested.** That takes in the page around the rules: that each control does its job, that the right hubs and choices are passed in, and all that's printed or drawn. It also takes in:
 
-**New hubs start at the orientations least tested so far.** It's proved that the first blade and the braces face the least tested directions, and that no work on a hub can turn it or change what its braces ask for. How ties are broken, and the lean within a direction, are only tested.
+- adding the pulls up into grams, and swinging the helicopter, since the prover can't follow sines;
+- that 100 can be earned, and that a petal's median is halfway between its middle two errors;
+- how ties between starts are broken, and when a hub is dealt again or gives way;
+- that separate hubs get different ids, and that the first flight for an id is the one that counts;
+- that every finished hub is logged, kept and read back in order, which is tried with up to 600 flights;
+- what outlasts a reload, and what an old flight does when the logbook changes.
 
-**A finished hub is just what you built.** It's proved to have the blades and braces that were on the bench, none that were set aside, and no gap under 18°. Changing the number of blades loses none, moves none and keeps their order, and changing it back leaves the hub as it was. The rule on forgetting blades that are set aside is proved too. A press picks no blade but the nearest one that can move, and a press on the red blade picks none more than 12° away. Keeping a hub through a reload is only tested.
-
-**The flower shows what you squeeze or stretch.** It's proved that each gap and brace counts once, in its own direction, as too wide, too narrow or exact, and that a hub with a perfect mark adds no errors. Each petal and each finding counts just its own angles, and no more than half of their errors lie on either side of its figure. A finding is graded exactly by its thresholds, and the figure under a habit or a leaning never points the other way. The dots are the latest angles, and every flight is in just one of "Lately" and "Before", in order. It's only tested that the median of an even number of angles is halfway between the middle two.
-
-**The verdict on progress follows its rule.** It's proved that only flights with the chosen number of blades are judged, in the logbook's order, that the verdict and its medians are as the rule says, and that the medians differ the way that the verdict says.
-
-**The logbook keeps every flight until you clear it, but most of that is only tested.** For the whole page, it's proved that the logbook is asked to clear itself only after a yes in a dialog, and to add a hub only as that's finished. Finishing logs the hub at most once, just as it was built, and before it takes off. That asks for one save, however many flights there are, and uses storage otherwise only to note the takeoff and to hold the flight. A new flight's sort key follows its rule, and sorting loses no flight. A best mark is the highest among the hubs with that many blades. It's only tested, with up to 600 flights, that every finished hub is logged, that the save keeps the other flights, and that they're all read back in order.
-
-**Each hub counts once.** It's proved that no work on a hub changes its id, that it's logged under that id, and that just one saved flight counts for each id, as do all that have none. It's only tested that the one which counts is the first, that separate hubs get different ids, and that copies give way.
-
-**Looking back changes nothing.** It's proved that opening an old flight, turning it and taking off in it each leave the bench's hub as it was, and that opening one forgets the last flight's hoops. However many you open, going back to a hub that was being built returns to the same step, and doesn't change the hub. It's only tested that a row opens its own flight, that no other key or button reaches the bench meanwhile, and that the logbook stays as it was. So is what happens after a reload, another flight or clearing.
-
-Marking a hub, and working out its shake and its gaps' figures, are proved never to panic. The other proofs don't rule out a panic. Those on looking back, and on clearing and adding to the logbook, rely on Stet's experimental model of a page.
-
-The page tests read the figures and drawings back. They try the mouse, touch, keys, windows of many sizes, a hidden tab, reloads, several tabs, and storage that's damaged or full. The scripts in site/test/ play the built page in Chromium, with storage that refuses or is slow, a wrong clock, and the Back button. Two tabs that save at the same moment, and a killed browser, have only been tried by hand.
+The page tests try the mouse, touch, keys, windows of many sizes, a hidden tab, reloads, several tabs, and storage that's damaged or full. The scripts in site/test/ play the built page with storage that refuses or is slow, a wrong clock, and the Back button. Two tabs that save at the same moment, and a killed browser, have only been tried by hand.
 
 ## The rules
 
 ### Building a hub
 
 - **Angles are whole tenths of a degree.** A gap is even if it's less than 0.1° from an equal share. So with seven blades, 51.4° and 51.5° are both even, and neither is shown as an error.
+- **A press picks no blade but the nearest one that can move,** and a press on the red blade picks none more than 12° away.
 - **Blades have to be 18° apart** before they can be bolted down. A nudge is 0.3° and a swing is 4.7°, which makes presses awkward to count.
-- **Choosing fewer blades sets the latest aside.** Choosing more puts them back exactly where they were, earliest placed first, as many as fit. They never count in a mark, a flight or the flower. They're forgotten just when you add, move or remove a blade, or bolt the blades down, so picking one without moving it forgets nothing.
-- **A hub that you've added a blade to outlasts a reload,** along with any blades that are set aside, but not the closing of its tab.
+- **Choosing fewer blades sets the latest aside.** Choosing more puts them back exactly where they were, earliest placed first, as many as fit. They outlast a reload as the hub does, and never count in a mark, a flight or the flower. They're forgotten just when you add, move or remove a blade, or bolt the blades down, so picking one without moving it forgets nothing.
+- **A hub that you've added a blade to outlasts a reload,** but not the closing of its tab.
 
 ### Dealing
 
@@ -82,7 +82,7 @@ The report starts on "Tenths". A choice of "Whole degrees" lasts until you reloa
 
 - **Each gap goes to its nearest degree,** and a half goes up, unless those wouldn't total 360°. Then as few as it takes are rounded the other way, starting with those nearest to a half. Among equals, the earlier ones clockwise from the red blade go up. So a perfect seven reads 52° + 52° + 51° + 51° + 51° + 52° + 51°.
 - **With five or nine blades, a gap's miss is its figure less 72° or 40°.** With seven, it's the miss from 51.4° that "Tenths" gives, to the nearest degree, and a half goes up: +0.5° reads "+1°", and −0.5° reads "0°". So a perfect seven has no misses.
-- **A brace's "Set to" goes to the nearest degree,** and a half goes up. Its miss is that figure less the angle that was asked for.
+- **A brace's "Set to" goes to the nearest degree,** and a half goes up. Its miss is that figure less the whole degrees that were asked for.
 
 ### The flower
 
@@ -98,7 +98,7 @@ The report starts on "Tenths". A choice of "Whole degrees" lasts until you reloa
 
 ### The logbook
 
-- **A hub is logged as it takes off,** the way that it lay on the bench. Flying it again doesn't log it again.
+- **A hub is logged as it takes off,** the way that it lay on the bench. That takes one save, however many flights there are. Flying it again doesn't log it again.
 - **Flights are numbered in the order that they flew.** A new one's sort key is later than those of the flights that can be read, later than the last one that was noted, and no earlier than the clock. So it can be out of order only if three things go wrong together: an earlier flight can't be read, the browser hasn't kept the note of its sort key, and the clock has been set back.
 - **A flight that can't be read is left out,** with a notice, and stays in storage until you clear the logbook.
 - **A flight that's flown while the logbook can't be read is held in its tab** until it's saved. It outlasts a reload, but not the closing of that tab.
